@@ -18,3 +18,18 @@ test "a miss pays for its distance too, on either side" {
 }
 
 test "a wild miss has no floor" { expect round_of(:fifty, 0, 0, 150).points() == -2800 }
+
+// honesty.stet proves this for every belief. Here it's worked out for one, by trying every range.
+test "if 1 to 100 are equally likely, the best range holds as many of them as the level says" {
+  level = each(Level.all)
+  var best = Range { low: 0, high: 0 }, best_points = Int.min_value()
+  for low in 0..=110 {
+    for high in low..=110 {
+      var points = 0
+      for truth in 1..=100 { points += round_of(level, low, high, truth).points() }
+      if points > best_points { (best, best_points) = (Range { low, high }, points) }
+    }
+  }
+
+  expect best == Range { low: 50 - level.percent / 2, high: 50 + level.percent / 2 }
+}
