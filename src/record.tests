@@ -1,0 +1,27 @@
+import ./scoring { Count, Range }
+
+fn round_of(level: Level, truth: Count) -> Round {
+  Round { level, range: Range { low: 40, high: 60 }, truth }
+}
+
+test "an empty record has no average and no hit rate" {
+  expect Record.new().average_points() is none
+  expect Record.new().tally(each(Level.all)).hit_rate() is none
+}
+
+test "each round is added to its own level" {
+  record = Record.of([
+    round_of(:ninety, 50),
+    round_of(:ninety, 40),
+    round_of(:ninety, 60),
+    round_of(:ninety, 61),
+    round_of(:fifty, 39),
+  ])
+
+  expect record.tally(:ninety) == Tally { rounds: 4, hits: 3, clear_hits: 1 }
+  expect record.tally(:fifty) == Tally { rounds: 1 }
+  expect record.tally(:thirty) == Tally {}
+  expect record.tally(:ninety).hit_rate() == 0.75
+  expect record.round_count() == 5
+  expect record.average_points() == (180 + 180 + 180 + 160 + 80) / 5
+}
