@@ -27,6 +27,15 @@ pub fn Record.tally(self, level: Level) -> Tally { @tallies[Int(level)] }
 
 pub fn Record.round_count(self) -> Int { @tallies.sum(tally => tally.rounds) }
 
+pub fn Record.hits(self) -> Int { @tallies.sum(tally => tally.hits) }
+
+pub fn Record.clear_hits(self) -> Int { @tallies.sum(tally => tally.clear_hits) }
+
+// Returns the hits that a perfectly calibrated player would average in the same rounds.
+pub fn Record.expected_hits(self) -> F64 {
+  F64(Level.all.sum(level => level.percent * @tally(level).rounds)) / 100.0
+}
+
 pub fn Record.add(edit self, round: Round) {
   claim @points == old @points + round.points()
   claim @round_count() == (old self).round_count() + 1

@@ -23,5 +23,6 @@ test "each round is added to its own level" {
   expect record.tally(:thirty) == Tally {}
   expect record.tally(:ninety).hit_rate() == 0.75
   expect record.round_count() == 5
+  expect record.hits() == 3 and record.clear_hits() == 1 and record.expected_hits() == 4.1
   expect record.average_points() == (180 + 180 + 180 + 160 + 80) / 5
 }
