@@ -1,0 +1,93 @@
+// Draws the calibration curve: the hit rate at each level, beside the diagonal where the two agree.
+import extra/tui { Frame, Style }
+import ./record { Record }
+import ./scoring { Level }
+
+const muted = Style { dim: true }
+const line_style = Style { color: :cyan }
+const marker_style = Style { color: :yellow, bold: true }
+
+// The columns to the left of the plot, for labels such as "100%┤".
+const margin = 5
+
+// A braille character is a grid of 2 by 4 pixels. These are their bits, by row and column.
+const pixel_bits: [[u32; 2]; 4] = [[0x01, 0x08], [0x02, 0x10], [0x04, 0x20], [0x40, 0x80]]
+const blank_braille: u32 = 0x2800
+
+// Both go from 0 to 1.
+data Point { said: F64, hit: F64 }
+
+// The size of the area inside the axes, in cells.
+data Plot { columns: Int, rows: Int }
+
+// Draws nothing if the frame has no room for a plot.
+pub fn draw(edit frame: Frame, record: Record) {
+  plot = Plot { columns: frame.columns - margin, rows: frame.rows - 1 }
+  if plot.columns < 10 or plot.rows < 3 { return }
+  plot.draw_axes(edit frame)
+  plot.draw_path(edit frame, [Point { said: 0.0, hit: 0.0 }, Point { said: 1.0, hit: 1.0 }], muted)
+
+  points = Level.all.filter_map(level => {
+    Point { said: F64(level.percent) / 100.0, hit: try record.tally(level).hit_rate() }
+  })
+
+  plot.draw_path(edit frame, points, line_style)
+  for point in points {
+    (x, y) = plot.pixel(point)
+    frame.put(margin + x / 2, y / 4, "◆", marker_style)
+  }
+}
+
+// The ends of each axis are in the middle of their cells, so that they line up with their labels.
+fn Plot.pixel(self, point: Point) -> (Int, Int) {
+  (
+    (1.0 + point.said * F64(2 * (@columns - 1))).to_int_clamped(0, 2 * @columns - 1),
+    (2.0 + (1.0 - point.hit) * F64(4 * (@rows - 1))).to_int_clamped(0, 4 * @rows - 1),
+  )
+}
+
+fn Plot.draw_axes(self, edit frame: Frame) {
+  for row in 0..@rows { frame.put(margin - 1, row, "│", muted) }
+  for percent in [0, 50, 100] {
+    (_, y) = @pixel(Point { said: 0.0, hit: F64(percent) / 100.0 })
+    frame.put(0, y / 4, "{percent}%".pad_start(margin - 1) + "┤", muted)
+  }
+
+  frame.put(0, @rows, "said", muted)
+  for level in Level.all {
+    (x, _) = @pixel(Point { said: F64(level.percent) / 100.0, hit: 0.0 })
+
+    // In a narrow plot, this label would run into its neighbors.
+    if level is :eighty and @columns < 31 { continue }
+    frame.put(margin + x / 2, @rows, "{level.percent}", muted)
+  }
+
+  if @rows >= 5 { frame.put(0, 1, "hit", muted) }
+
+  // These say what it means to be on each side of the diagonal.
+  if @rows >= 5 and @columns >= 31 {
+    frame.put(margin + 1, 0, "too cautious", muted)
+    frame.put(margin + @columns - "too sure".size, @rows - 1, "too sure", muted)
+  }
+}
+
+// Joins the points with lines of braille pixels.
+fn Plot.draw_path(self, edit frame: Frame, points: [Point], style: Style) {
+  var cells = Map<(Int, Int), u32>()
+  steps = 2 * @columns + 4 * @rows
+  for at in 1..points.size {
+    for step in 0..=steps {
+      (x, y) = @pixel(points[at - 1].toward(points[at], F64(step) / F64(steps)))
+      cells.get_or_insert((x / 2, y / 4), blank_braille) |= pixel_bits[y % 4][x % 2]
+    }
+  }
+
+  for (column, row), code in cells {
+    braille = Char.of(code) else panic("every braille pattern is a character")
+    frame.put(margin + column, row, "{braille}", style)
+  }
+}
+
+fn Point.toward(self, other: Point, share: F64) -> Point {
+  Point { said: @said + (other.said - @said) * share, hit: @hit + (other.hit - @hit) * share }
+}
