@@ -4,6 +4,8 @@ import extra/tui { Run, Style }
 import ./cloud { Cloud, Window }
 import ./game { Game, Question }
 import ./patterns
+import ./record { Record }
+import ./report
 import ./ruler
 import ./scoring { Round }
 
@@ -36,7 +38,14 @@ const nudges = [
   Nudge { key: :down, low: 1, high: -1 },
 ]
 
-pub data App { game: Game }
+// The round's panel is this tall when the curve is below it, as it is in a window of `tall_rows`.
+const round_rows = 9
+const tall_rows = 20
+
+// What the player has chosen to look at between rounds.
+pub type Page = round | curve | dots
+
+pub data App { game: Game, page: Page = :round }
 
 // This runs again after every key or timer, so it changes the state only inside a handler. The
 // exception is telling the game the window's size, which does nothing the second time.
@@ -47,6 +56,8 @@ pub fn show(edit app: App) {
     match app.game.phase {
       :get_ready => show_get_ready()
       :flash(cloud) => show_cloud(cloud)
+      :answer(_, cloud) if app.page is :dots and cloud.window == app.game.window =>
+        show_cloud(cloud)
       else => show_game(app)
     }
   })
@@ -54,8 +65,8 @@ pub fn show(edit app: App) {
 
 // Space starts a round and Enter ends one, so holding down either can't play rounds unseen.
 fn handle_events(edit app: App) {
+  if app.game.is_between_rounds() { handle_keys_between_rounds(edit app) }
   edit game = app.game
-  if game.is_between_rounds() and ui.is_pressed(:char(' '), help: "flash") { game.start_round() }
   if game.phase is :get_ready and ui.after("get ready", get_ready_time) { game.start_flash() }
   if game.phase is :flash(_) and ui.after("flash", flash_time) { game.end_flash() }
   if game.phase is :guess(_) {
@@ -67,6 +78,29 @@ fn handle_events(edit app: App) {
   }
 
   if ui.is_pressed(:char('q'), help: "quit") { ui.quit() }
+}
+
+fn handle_keys_between_rounds(edit app: App) {
+  if ui.is_pressed(:char(' '), help: "flash") {
+    app.page = :round
+    app.game.start_round()
+  }
+
+  if ui.is_pressed(:char('c'), help: if app.page is :curve { "back" } else { "curve" }) {
+    app.toggle(:curve)
+  }
+
+  if app.game.phase is :answer(_, cloud)
+      and cloud.window == app.game.window
+      and ui.is_pressed(:char('v'), help: "view dots") {
+    app.toggle(:dots)
+  }
+
+  if ui.is_pressed(:escape) { app.page = :round }
+}
+
+fn App.toggle(edit self, page: Page) {
+  @page = if @page == page { :round } else { page }
 }
 
 fn show_get_ready() {
@@ -86,8 +120,18 @@ fn show_cloud(shown: Cloud) {
 
 fn show_game(app: App) {
   game = app.game
+  has_room_for_both = game.window.rows >= tall_rows
+  if app.page is not :curve {
+    show_round(game, if has_room_for_both { :fixed(round_rows) } else { :fill })
+  }
+
+  if app.page is :curve or has_room_for_both { report.show(game.record, Record.of(game.rounds)) }
+  ui.key_help()
+}
+
+fn show_round(game: Game, height: ui.Length) {
   padding = if game.window.columns > patterns.min_columns + 1 { 1 } else { 0 }
-  ui.panel(title(game), height: :fill, padding: (padding, 0), () => match game.phase {
+  ui.panel(title(game), height: height, padding: (padding, 0), () => match game.phase {
     :welcome => show_welcome()
     :guess(question) => show_question(question)
     :answer(round, _) => show_answer(round)
@@ -97,8 +141,6 @@ fn show_game(app: App) {
     :called_off => ui.text("The window was resized during the flash, so that round doesn't count.")
     :get_ready | :flash(_) => {}
   })
-
-  ui.key_help()
 }
 
 fn title(game: Game) -> Text {

@@ -1,4 +1,4 @@
-import ./record { Record }
+import ./scoring { Range }
 
 // Runs the view with no terminal.
 type Player { app: App, session: ui.Session }
@@ -131,4 +131,62 @@ test "the answer says how the range did" {
 
   _ = player.watch()
   expect player.press("aaaallllllllllllll\r").contains("Hit!")
+}
+
+fn record_at_fifty(hits: Int, misses: Int) -> Record {
+  var record = Record.new()
+  for played in 0..hits + misses {
+    truth = if played < hits { 50 } else { 70 }
+    record.add(Round { level: :fifty, range: Range { low: 40, high: 60 }, truth })
+  }
+
+  record
+}
+
+test "the verdict is shown with its reason and the curve" {
+  (hits, misses, headline, figures) = each(
+    (4, 6, "Can't tell yet", " 50%    40%       10"),
+    (2, 38, "You're overconfident", " 50%     5%       40"),
+    (38, 2, "You're underconfident", " 50%    95%       40"),
+  )
+
+  var player = Player.new(80, 24, record: record_at_fifty(hits, misses))
+  screen = player.screen()
+  expect screen.contains(headline) and screen.contains(figures) and screen.contains("◆")
+  expect screen.contains("{hits} hits against {(hits + misses) / 2}.0 expected.")
+}
+
+test "in a small window, c shows the curve until the next round" {
+  var player = Player.new(30, 10, record: record_at_fifty(4, 6))
+  expect not player.screen().contains("◆")
+  curve = player.press("c")
+  expect curve.contains("◆")
+    and curve.contains("Can't tell yet")
+    and curve.contains("Mean points -20")
+
+  _ = player.watch()
+  expect player.screen().contains("sure: 40 to 70")
+}
+
+test "v shows the same dots again, but only after the answer and in the same window" {
+  var player = Player.new(80, 24)
+  _ = player.press(" ")
+  flash = player.wait(get_ready_time)
+  _ = player.wait(flash_time)
+  expect player.press("v").count(dot) == 0
+  expect player.press("\rv") == flash
+  expect player.press("v").contains("Points")
+  expect player.press("v") == flash and player.resize(60, 24).contains("Points")
+}
+
+test "two clouds of different counts are followed by the same screen" {
+  var screens = Map<Text, Set<Int>>()
+  for seed in 0..40 {
+    var player = Player.new(80, 24, u64(seed))
+    seen = player.watch()
+    screens.get_or_insert(player.press("vc"), Set()).add(seen)
+  }
+
+  // There's one for each level.
+  expect screens.size == 5 and screens.all((_, counts) => counts.size > 1)
 }

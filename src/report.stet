@@ -1,0 +1,74 @@
+// The panel that shows a record: its curve, its verdict and its points.
+import extra/term_ui as ui
+import extra/tui { Style }
+import ./curve
+import ./record { Record }
+import ./scoring { Level }
+import ./verdict { Verdict }
+
+const muted = Style { dim: true }
+const figures_width = 32
+const min_curve_width = 36
+
+pub fn show(record: Record, session: Record) {
+  ui.panel("Calibration", height: :fill, padding: (1, 0), () => ui.with_size((columns, rows) => {
+    if columns >= min_curve_width + 2 + figures_width and rows >= 12 {
+      ui.row(height: :fill, gap: 2, () => {
+        show_curve(record)
+        ui.column(width: :fixed(figures_width), () => show_figures(record, session))
+      })
+    } else {
+      show_verdict(record)
+      show_curve(record)
+      show_averages(record, session)
+    }
+  }))
+}
+
+fn show_curve(record: Record) { ui.canvas((edit frame) => curve.draw(edit frame, record)) }
+
+fn show_figures(record: Record, session: Record) {
+  show_verdict(record)
+  ui.text(explanation(record))
+  ui.spacer()
+  ui.label("said    hit   rounds", style: muted)
+  for level in Level.all {
+    tally = record.tally(level)
+    hit = if tally.hit_rate() is some(rate) { "{(100.0 * rate).to_fixed(0)}%" } else { "-" }
+    ui.label(" {level.percent}%" + hit.pad_start(7) + "{tally.rounds}".pad_start(9))
+  }
+
+  ui.spacer()
+  show_averages(record, session)
+}
+
+table headline(verdict: Verdict) -> Str {
+  :overconfident  => "You're overconfident"
+  :underconfident => "You're underconfident"
+  :cannot_tell    => "Can't tell yet"
+}
+
+fn show_verdict(record: Record) {
+  found = verdict.of(record)
+  ui.label(headline(found), style: Style {
+    color: if found is :cannot_tell { :usual } else { :magenta },
+    bold: true,
+  })
+}
+
+fn explanation(record: Record) -> Text {
+  if record.round_count() == 0 { return "Your curve appears as you play." }
+  hits = record.hits().with_noun("hit", "hits")
+  counts = "{hits} against {record.expected_hits().to_fixed(1)} expected."
+  match verdict.of(record) {
+    :overconfident => "{counts} That's unlikely to be luck, so try wider ranges."
+    :underconfident => "{counts} That's unlikely to be luck, so try narrower ranges."
+    :cannot_tell => "{counts} That could be luck."
+  }
+}
+
+fn show_averages(record: Record, session: Record) {
+  overall = record.average_points() else return
+  lately = if session.average_points() is some(points) { ", session {points}" } else { "" }
+  ui.label("Mean points {overall}{lately}")
+}
