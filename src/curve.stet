@@ -14,6 +14,9 @@ const margin = 5
 const pixel_bits: [[u32; 2]; 4] = [[0x01, 0x08], [0x02, 0x10], [0x04, 0x20], [0x40, 0x80]]
 const blank_braille: u32 = 0x2800
 
+// The braille character in each cell that has one, by column and row.
+type Braille = Map<(Int, Int), u32>
+
 // Both go from 0 to 1.
 data Point { said: F64, hit: F64 }
 
@@ -25,13 +28,19 @@ pub fn draw(edit frame: Frame, record: Record) {
   plot = Plot { columns: frame.columns - margin, rows: frame.rows - 1 }
   if plot.columns < 10 or plot.rows < 3 { return }
   plot.draw_axes(edit frame)
-  plot.draw_path(edit frame, [Point { said: 0.0, hit: 0.0 }, Point { said: 1.0, hit: 1.0 }], muted)
+  draw_braille(
+    edit frame,
+    plot.path([Point { said: 0.0, hit: 0.0 }, Point { said: 1.0, hit: 1.0 }]),
+    muted,
+  )
 
   points = Level.all.filter_map(level => {
     Point { said: F64(level.percent) / 100.0, hit: try record.tally(level).hit_rate() }
   })
 
-  plot.draw_path(edit frame, points, line_style)
+  curve = plot.path(points)
+  plot.draw_captions(edit frame, curve)
+  draw_braille(edit frame, curve, line_style)
   for point in points {
     (x, y) = plot.pixel(point)
     frame.put(margin + x / 2, y / 4, "◆", marker_style)
@@ -63,31 +72,37 @@ fn Plot.draw_axes(self, edit frame: Frame) {
   }
 
   if @rows >= 5 { frame.put(0, 1, "hit", muted) }
+}
 
-  // These say what it means to be on each side of the diagonal.
-  if @rows >= 5 and @columns >= 31 {
-    frame.put(margin + 1, 0, "too cautious", muted)
-    frame.put(margin + @columns - "too sure".size, @rows - 1, "too sure", muted)
+// Says what it means to be on each side of the diagonal, where the curve leaves room for that.
+fn Plot.draw_captions(self, edit frame: Frame, curve: Braille) {
+  if @rows < 5 or @columns < 31 { return }
+  for (start, row, caption) in [(1, 0, "too cautious"), (@columns - 8, @rows - 1, "too sure")] {
+    is_in_the_way = curve.any((cell, _) => cell.1 == row and start <= cell.0 < start + caption.size)
+    if not is_in_the_way { frame.put(margin + start, row, caption, muted) }
   }
 }
 
-// Joins the points with lines of braille pixels.
-fn Plot.draw_path(self, edit frame: Frame, points: [Point], style: Style) {
-  var cells = Map<(Int, Int), u32>()
-  steps = 2 * @columns + 4 * @rows
-  for at in 1..points.size {
+// Joins the points with lines that are one pixel thick.
+fn Plot.path(self, points: [Point]) -> Braille {
+  var cells: Braille = Map()
+  for at, point in points {
+    (from_x, from_y) = @pixel(points[max(at - 1, 0)])
+    (to_x, to_y) = @pixel(point)
+    steps = max(max((to_x - from_x).abs(), (to_y - from_y).abs()), 1)
     for step in 0..=steps {
-      (x, y) = @pixel(points[at - 1].toward(points[at], F64(step) / F64(steps)))
+      x = from_x + (step * (to_x - from_x) + steps / 2).floor_div(steps)
+      y = from_y + (step * (to_y - from_y) + steps / 2).floor_div(steps)
       cells.get_or_insert((x / 2, y / 4), blank_braille) |= pixel_bits[y % 4][x % 2]
     }
   }
 
+  cells
+}
+
+fn draw_braille(edit frame: Frame, cells: Braille, style: Style) {
   for (column, row), code in cells {
     braille = Char.of(code) else panic("every braille pattern is a character")
     frame.put(margin + column, row, "{braille}", style)
   }
-}
-
-fn Point.toward(self, other: Point, share: F64) -> Point {
-  Point { said: @said + (other.said - @said) * share, hit: @hit + (other.hit - @hit) * share }
 }

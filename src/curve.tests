@@ -51,6 +51,11 @@ test "the diagonal goes from corner to corner, and the labels are under their le
   expect picture(Record.new()).contains("said                30        50        70   80   90")
 }
 
+test "a caption makes way for the curve" {
+  expect picture(record_of([(:ninety, 5)])).contains("too sure")
+  expect picture(record_of([(:ninety, 0)])).count("too") == 1
+}
+
 test "it can be drawn at any size" (columns: u8, rows: u8, hits: List<(Level, Int)>) {
   var frame = Frame.new((columns, rows))
   draw(edit frame, record_of(hits))
