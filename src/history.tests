@@ -1,3 +1,4 @@
+import sim
 import system { FakeDisk }
 import ./scoring { Range }
 
@@ -42,4 +43,19 @@ test "a file that isn't a valid history is refused and left alone" {
   expect load("history.json") fails json.Error { .. }
   expect save("history.json", "b", [hit]) fails json.Error { .. }
   expect Fs.files["history.json"] == contents
+}
+
+test "whatever fails, a round that was saved is kept, and none is doubled" {
+  save("history.json", "earlier", [miss])
+  var saved = 0
+  simulate(() => {
+    for played in 1..=3 {
+      save("history.json", "a", List.filled(played, hit)) catch _ { continue }
+      saved = played
+    }
+  })
+
+  Disk.restart(Sim.below(9))
+  rounds = load("history.json").rounds()
+  expect rounds[0] == miss and saved <= rounds.size - 1 <= 3
 }

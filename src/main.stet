@@ -1,29 +1,66 @@
-// dots
+// dots [--history FILE]
 //
 // Flashes clouds of dots, asks for ranges, and shows how well calibrated they are.
 import cli
 import io
 import screen_io { ScreenIo }
+import settings
 import terminal
+import uuid
 import extra/term_ui as ui
 import ./game { Game }
+import ./history
 import ./record { Record }
 import ./view { App }
 
 // Trains your sense of how sure you are, with briefly flashed clouds of dots.
-data Options is cli.Cli {}
+data Options {
+  history: cli.File?,  // keep the rounds here, and not in ~/.local/share/dots/history.json
+}
+
+Options is cli.Cli { history as "--history FILE" }
 
 // How long the program has to finish after a signal such as SIGTERM.
 const time_to_stop = 5s
 
+type Failure { message: LogLine }
+
+// `tried` and `saved` count this session's rounds.
+type State { app: App, session: Text, tried: Size = 0, saved: Size = 0 }
+
+fn history_path(options: Options) -> Path {
+  if options.history is some(file) { return file.path() }
+  folder = settings.path("XDG_DATA_HOME/dots")
+    else settings.path("HOME/.local/share/dots")
+    else fail settings.invalid("HOME", "it isn't set")
+  io.make_private_folders(folder)
+  "{folder}/history.json"
+}
+
+fn State.save(edit self, path: Path) {
+  rounds = @app.game.rounds
+  if @saved == rounds.size { return }
+  history.save(path, @session, rounds)
+  @saved = rounds.size
+}
+
+// This runs before the answer is drawn, so quitting at the sight of a miss can't undo it. After a
+// failure the game goes on, and the next save includes what this one couldn't.
+fn State.save_new_round(edit self, path: Path) {
+  if @tried == @app.game.rounds.size { return }
+  @tried = @app.game.rounds.size
+  @app.warning = ""
+  @save(path) catch e { @app.warning = "Not saved: {e}" }
+}
+
 // Takes over the terminal, runs the view until it ends, and then puts the terminal back.
-fn run_on_screen(edit app: App) -> ui.Ending {
+fn run_on_screen(edit state: State, path: Path) -> ui.Ending {
+  options = ui.Options { uses_mouse: false }
   (ending, received) = terminal.full_screen(time_to_stop, screen => with ScreenIo = screen.io() {
-    ui.run(
-      edit app,
-      ui.Options { uses_mouse: false },
-      (edit draft, edit provider) => with ui.View = edit provider { view.show(edit draft) },
-    )
+    ui.run(edit state, options, (edit draft, edit provider) => with ui.View = edit provider {
+      view.show(edit draft.app)
+      draft.save_new_round(path)
+    })
   })
 
   // If a signal stopped the program, it exits by that signal once main has returned.
@@ -31,13 +68,34 @@ fn run_on_screen(edit app: App) -> ui.Ending {
   ending
 }
 
-fn main() -> u8 {
-  _ = cli.read<Options>("dots") catch e { return cli.report(e) }
-  var app = App { game: Game.new(Record.new(), Random.bytes(8).load_le64(0)) }
-  ending = run_on_screen(edit app) catch e {
-    return io.report(1, "dots: can't use the terminal: {e}")
+fn play(options: Options) -> ui.Ending {
+  // The library would assume 80 by 24, and a smaller window would then lose dots.
+  if Terminal.size(:output) is :unknown {
+    fail Failure { message: "can't use the terminal: there's none, or it doesn't report its size" }
   }
 
+  path = history_path(options) catch e { fail Failure { message: "can't keep a history: {e}" } }
+  earlier = history.load(path) catch e {
+    fail Failure { message: "can't read the history in {path.display()}: {e}" }
+  }
+
+  game = Game.new(Record.of(earlier.rounds()), Random.bytes(8).load_le64(0))
+  var state = State { app: App { game }, session: "{uuid.v4(Random.bytes(16))}" }
+  ending = run_on_screen(edit state, path) catch e {
+    fail Failure { message: "can't use the terminal: {e}" }
+  }
+
+  state.save(path) catch e {
+    unsaved = state.app.game.rounds.size - state.saved
+    fail Failure { message: "couldn't save the last {unsaved} of this session's rounds: {e}" }
+  }
+
+  ending
+}
+
+fn main() -> u8 {
+  options = cli.read<Options>("dots") catch e { return cli.report(e) }
+  ending = play(options) catch failure { return io.report(1, "dots: {failure.message}") }
   match ending {
     :quit => 0
     :interrupted => 130  // as a shell reports Ctrl-C

@@ -1,38 +1,170 @@
-// These tests run the real main on a fake terminal. Time is simulated, so waiting takes no time.
+// These tests run the real main on a simulated machine, where waiting takes no time.
 import sockets { FakeSignals }
-import system { FakeEnv, FakeLog, FakeStdin, FakeStdout }
+import system { FakeDisk, FakeEnv, FakeLog, FakeStdin, FakeStdout }
 import unix { FakeTerminal }
+import extra/tui
+import server/scenarios {
+  HostProcess, becomes_true, main_host, read_file, run_command, start_command, write_file,
+}
 
-with Env = FakeEnv.new(),
-  Log = FakeLog.new(),
-  Signals = FakeSignals.new(),
-  Stdin = FakeStdin { input: [], stays_open: true },
-  Stdout, Console = FakeStdout.new(),
-  Terminal = FakeTerminal.new()
+const usual_file = "/home/ann/.local/share/dots/history.json"
 
-test "q quits, and the terminal is put back" {
-  // If the q were lost, the program would rightly keep running.
-  run_as_written()
+fn with_machine(scene: fn()) {
+  scenarios.run(main, autostart: false, settings: ["HOME=/home/ann"], scene)
+}
+
+fn screen(process: HostProcess) -> Text {
+  var pane = tui.Pane.new(80, 24, 0)
+  _ = pane.push(process.terminal_output().bytes)
+  pane.frame(0).text()
+}
+
+// Types the keys, and waits for the screen to show the text.
+fn press(process: HostProcess, keys: Str, expected: Str) {
+  process.type_text(keys)
+  expect becomes_true(5s, () => screen(process).contains(expected))
+}
+
+fn start(arguments: Str = "") -> HostProcess {
+  process = start_command(arguments, has_terminal: true)
+  press(process, "", "space flash")
+  process
+}
+
+fn play_round(process: HostProcess) {
+  press(process, " ", "enter lock in")
+  press(process, "\r", "Points:")
+}
+
+fn quit(process: HostProcess) -> Int? {
+  process.type_text("q")
+  process.wait_for_exit(5s)
+}
+
+fn saved_rounds(path: Str = usual_file) -> Int { (read_file(path) else "").count(`"truth"`) }
+
+test "a round is kept however the program ends, and the next session goes on from it"
+    with scenarios {
+  with_machine(() => {
+    first = start()
+    play_round(first)
+    match each(0..4) {
+      0 => expect quit(first) == 0
+      1 => {
+        first.type_text("\x03")
+        expect first.wait_for_exit(5s) == 130
+      }
+      2 => first.signal(:term)
+      else => first.signal(:kill)
+    }
+
+    expect first.wait_for_exit(5s) is not none and saved_rounds() == 1
+    second = start()
+    play_round(second)
+    expect screen(second).contains("Round 2") and quit(second) == 0 and saved_rounds() == 2
+  })
+}
+
+test "a round that's left unanswered isn't kept" with scenarios {
+  with_machine(() => {
+    process = start()
+    press(process, " ", "enter lock in")
+    expect quit(process) == 0 and read_file(usual_file) is none
+  })
+}
+
+test "--history keeps a separate record" with scenarios {
+  with_machine(() => {
+    process = start("--history bob.json")
+    play_round(process)
+    expect quit(process) == 0 and saved_rounds("bob.json") == 1 and saved_rounds() == 0
+  })
+}
+
+test "sessions that lock in at the same moment keep all of their rounds" with scenarios {
+  with_machine(() => {
+    processes = [start(), start(), start()]
+    for _ in 0..2 {
+      for process in processes { press(process, " ", "enter lock in") }
+      for process in processes { process.type_text("\r") }
+      for process in processes { press(process, "", "Points:") }
+    }
+
+    for process in processes { expect quit(process) == 0 }
+    expect saved_rounds() == 6
+  })
+}
+
+test "a full disk is reported, and the round is saved once there's room" with scenarios {
+  with_machine(() => {
+    process = start()
+    main_host().edit_disk(disk => disk.free_bytes = 0)
+    play_round(process)
+    expect screen(process).contains("Not saved")
+
+    main_host().edit_disk(disk => disk.free_bytes = 1_000_000)
+    play_round(process)
+    expect not screen(process).contains("Not saved") and saved_rounds() == 2
+    expect quit(process) == 0
+  })
+}
+
+test "rounds that never get saved are reported at the end" with scenarios {
+  with_machine(() => {
+    process = start()
+    play_round(process)
+    main_host().edit_disk(disk => disk.free_bytes = 0)
+    play_round(process)
+    expect quit(process) == 1 and saved_rounds() == 1
+    expect process.terminal_output().contains("couldn't save the last 1 of this session's rounds")
+  })
+}
+
+test "a file that isn't a history is left alone" with scenarios {
+  with_machine(() => {
+    write_file("list.txt", "shopping list")
+    process = start_command("--history list.txt", has_terminal: true)
+    expect process.wait_for_exit(5s) == 1 and read_file("list.txt") == "shopping list"
+    expect process.terminal_output().contains("can't read the history")
+  })
+}
+
+test "a resize during the flash keeps nothing" with scenarios {
+  with_machine(() => {
+    process = start()
+    press(process, " ", "◉")
+    process.resize(80, 20)
+    press(process, "", "doesn't count")
+    expect quit(process) == 0 and saved_rounds() == 0
+  })
+}
+
+test "it says so if there's no terminal" with scenarios {
+  with_machine(() => {
+    result = run_command("")
+    expect result.exit_code == 1 and result.stderr.contains("can't use the terminal")
+  })
+}
+
+test "the terminal is put back after q, Ctrl-C and SIGTERM"
+    with Env = FakeEnv { vars: Map(), arguments: ["--history", "history.json"] },
+      Fs, Disk, FileInfo, FileControl = FakeDisk.new(),
+      Log = FakeLog.new(),
+      Signals = FakeSignals.new(),
+      Stdin = FakeStdin { input: [], stays_open: true },
+      Stdout, Console = FakeStdout.new(),
+      Terminal = FakeTerminal.new() {
+  run_as_written()  // If the key or the signal were lost, the program would rightly keep running.
   Stdin.after(1s, " ")
-  Stdin.after(3s, "q")
-  expect main() == 0 and Terminal.mode is :normal
-  expect Stdout.out.contains("% sure")
-}
+  if each(true, false) {
+    (key, exit_code) = each(("q", 0), ("\x03", 130))
+    Stdin.after(3s, key)
+    expect main() == exit_code
+  } else {
+    Signals.after(3s, :term)
+    _ = main()
+    expect Signals.exit_signal == :term
+  }
 
-test "Ctrl-C isn't a success" {
-  run_as_written()
-  Stdin.after(1s, "\x03")
-  expect main() == 130
-}
-
-test "the terminal is put back after SIGTERM" {
-  run_as_written()  // If the signal were lost, the program would rightly keep running.
-  Signals.after(1s, :term)
-  _ = main()
-  expect Terminal.mode is :normal and Signals.exit_signal == :term
-}
-
-test "it says so if there's no terminal" {
-  Terminal.attached = false
-  expect main() == 1 and Log.lines.any(line => line.contains("can't use the terminal"))
+  expect Terminal.mode is :normal and Stdout.out.contains("% sure")
 }

@@ -45,7 +45,7 @@ const tall_rows = 20
 // What the player has chosen to look at between rounds.
 pub type Page = round | curve | dots
 
-pub data App { game: Game, page: Page = :round }
+pub data App { game: Game, page: Page = :round, warning: Text = "" }
 
 // This runs again after every key or timer, so it changes the state only inside a handler. The
 // exception is telling the game the window's size, which does nothing the second time.
@@ -126,6 +126,7 @@ fn show_game(app: App) {
   }
 
   if app.page is :curve or has_room_for_both { report.show(game.record, Record.of(game.rounds)) }
+  if not app.warning.is_empty() { ui.label(app.warning, style: ui.theme().error) }
   ui.key_help()
 }
 
