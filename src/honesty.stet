@@ -33,8 +33,8 @@ pub proof fn honesty_pays(belief: [Count], level: Level, honest: Range, other: R
     expected_points(belief, level, other) < expected_points(belief, level, honest)
   }
 
-  points_split_by_bound(belief, level, honest)
-  points_split_by_bound(belief, level, other)
+  points_split_by_bound(belief, level, honest)  // The points are a constant less two costs,
+  points_split_by_bound(belief, level, other)   // for either range, so compare the costs.
   honest_low_costs_least(belief, level, honest.low, other.low)
   honest_high_costs_least(belief, level, honest.high, other.high)
 }
@@ -111,7 +111,6 @@ proof fn honest_low_costs_least(belief: [Count], level: Level, honest: Int, othe
 
   if other < honest {
     low_steps(belief, level, other, honest)
-    low_steps(belief, level, other + 1, honest + 1)
     if other + 1 < honest { low_steps(belief, level, other + 1, honest) }
     honest_low_costs_least(belief, level, honest, other + 1)
   } else if other > honest {
@@ -133,12 +132,10 @@ proof fn honest_high_costs_least(belief: [Count], level: Level, honest: Int, oth
 
   if other > honest {
     high_steps(belief, level, other, honest)
-    high_steps(belief, level, other - 1, honest - 1)
     if other - 1 > honest { high_steps(belief, level, other - 1, honest) }
     honest_high_costs_least(belief, level, honest, other - 1)
   } else if other < honest {
     high_steps(belief, level, other + 1, other)
-    high_steps(belief, level, honest - 1, other - 1)
     if honest - 1 > other { high_steps(belief, level, honest - 1, other) }
     honest_high_costs_least(belief, level, honest, other + 1)
   }
