@@ -10,3 +10,16 @@
 3. My honest range earns the most points in the long run. An absurdly wide one can't win, and nor can a boastfully narrow one.
 4. Nothing gives the count away before I lock in my range, and I can't change the range afterward.
 5. Every round that I finish is in my history exactly once, or I'm told that it isn't saved. Nothing that's already there is lost.
+
+## Other rules that a player would notice
+- "Get ready" shows for 0.6 s, and the dots for 0.8 s. The level is named only after they vanish.
+- A cloud has 20 to 150 dots, and each doubling is equally likely. A small window gets fewer, down to 20 to 50 at 30 by 10. Rounds from every size of window go in the same record.
+- Each level comes up once in every five rounds of a session, in a shuffled order.
+- Every range starts at 40 to 70. Its bounds stay within 0 to 200, and one that runs into the other pushes it along.
+- A round that's left unanswered isn't scored or saved.
+- A count exactly on a bound is a hit, in the points and on the curve. But it's taken as a miss in the test for underconfidence, since whole numbers can force an honest range to hold more than its level.
+- The verdict weighs all levels together, and can go back to "Can't tell yet" as the record changes.
+- `v` works only while the window has the size that the cloud was made for.
+- Sessions can run at the same time. Each sees the others' rounds the next time that it starts.
+- If a save fails, the game says so and goes on, and tries again after the next round and at the end. It exits with 1 if rounds are still unsaved then.
+- It exits with 1, and changes nothing, if the history can't be understood or the terminal doesn't report its size.
