@@ -1,4 +1,5 @@
 import ./scoring { Range }
+import ./sight { visible_dots }
 
 // Runs the view with no terminal.
 type Player { app: App, session: ui.Session }
@@ -7,10 +8,14 @@ fn Player.new(columns: Int, rows: Int, seed: u64 = 1, record: Record = Record.ne
   Player { app: App { game: Game.new(record, seed) }, session: ui.Session.new((columns, rows)) }
 }
 
-fn Player.screen(edit self) -> Text {
+fn Player.frame(edit self) -> tui.Frame {
   edit app = @app
-  @session.render((edit provider) => with ui.View = edit provider { show(edit app) }).text()
+  @session.render((edit provider) => with ui.View = edit provider { show(edit app) })
 }
+
+fn Player.screen(edit self) -> Text { @frame().text() }
+
+fn Player.dots_seen(edit self) -> Int { visible_dots(@frame()).size }
 
 fn Player.press(edit self, keys: Str) -> Text {
   @session.send_keys(keys)
@@ -27,10 +32,12 @@ fn Player.resize(edit self, columns: Int, rows: Int) -> Text {
   @screen()
 }
 
-// Watches a flash to its end, and returns the number of dots that were on the screen.
+// Watches a flash to its end, and returns the number of dots that could be seen.
 fn Player.watch(edit self) -> Int {
   _ = @press(" ")
-  seen = @wait(get_ready_time).count(dot)
+  drawn = @wait(get_ready_time).count(dot)
+  seen = @dots_seen()
+  expect seen == drawn
   _ = @wait(flash_time)
   seen
 }
@@ -56,6 +63,34 @@ test "in any window, the count is the number of dots on the screen" (
   seen = player.watch()
   expect player.press("\r").contains("{seen} dots.")
   expect player.app.game.rounds.map(round => round.truth) == [seen]
+}
+
+test "every dot can be seen in its place, and nothing else shares the screen" (
+  columns: u8,
+  rows: u8,
+  seed: u64,
+  warning: Text,
+  was_on_curve: Bool,
+) {
+  var player = Player.new(Int(columns) + 30, rows / 4 + 10, seed, record_at_fifty(4, 6))
+  player.app.warning = warning
+  _ = player.press(if was_on_curve { "c " } else { " " })
+  flash = player.wait(get_ready_time)
+  :flash(shown) = copy player.app.game.phase else panic("there's no flash")
+  expect visible_dots(player.frame()) == Set.of(shown.dots.map(spot => (2 * spot.x, spot.y)))
+  expect flash.count(dot) == shown.dots.size and flash.replace(dot, "").is_blank()
+  expect player.frame().cursor is none
+}
+
+test "a dot can be seen in every spot, up to the edges and the corners" {
+  (columns, rows) = each((30, 10), (31, 10))
+  var full = Cloud.new(Window { columns, rows }), session = ui.Session.new((columns, rows))
+  for x in 0..columns {
+    for y in 0..rows { full.offer(cloud.Spot { x, y }) }
+  }
+
+  frame = session.render((edit provider) => with ui.View = edit provider { show_cloud(full) })
+  expect full.count() == 150 and visible_dots(frame).size == 150
 }
 
 test "a window that's too small shows no dots, and scores nothing" {
@@ -90,7 +125,8 @@ test "whatever happens, a round's count is what every frame of its flash showed"
       :resize(columns, rows) => player.resize(columns / 2 + 20, rows / 8 + 8)
     }
 
-    seen = screen.count(dot)
+    seen = player.dots_seen()
+    expect seen == screen.count(dot)
     if seen > 0 and not was_flashing { flash_counts.clear() }
     if seen > 0 { flash_counts.push(seen) }
     was_flashing = seen > 0
@@ -172,9 +208,10 @@ test "v shows the same dots again, but only after the answer and in the same win
   var player = Player.new(80, 24)
   _ = player.press(" ")
   flash = player.wait(get_ready_time)
+  seen = visible_dots(player.frame())
   _ = player.wait(flash_time)
   expect player.press("v").count(dot) == 0
-  expect player.press("\rv") == flash
+  expect player.press("\rv") == flash and visible_dots(player.frame()) == seen
   expect player.press("v").contains("Points")
   expect player.press("v") == flash and player.resize(60, 24).contains("Points")
 }

@@ -8,14 +8,22 @@ import extra/tui
 
 const dot = "◉"
 
+// A dot is only sure to be seen in the terminal's own colors, as src/sight.tests explains.
+fn count_visible_dots(frame: tui.Frame) -> Int {
+  frame.runs().sum(runs => runs.sum(run => {
+    stands_out = run.style.color is :usual and run.style.background is :usual and not run.style.dim
+    if stands_out { run.text.count(dot) } else { 0 }
+  }))
+}
+
 // Plays the program's output on `screen`, which is a terminal emulator, until that shows `text`.
-// Returns the most dots that were on it at once.
+// Returns the most dots that could be seen on it at once.
 fn wait_for(terminal: net.Conn, edit screen: tui.Pane, text: Str) -> Int {
   var most_dots = 0
   while not screen.frame(0).text().contains(text) {
     output = tasks.limit_waits(10s, () => terminal.next()) catch _ { none }
     _ = screen.push(output else panic("it didn't show {text}, but {screen.frame(0).text()}"))
-    most_dots = max(most_dots, screen.frame(0).text().count(dot))
+    most_dots = max(most_dots, count_visible_dots(screen.frame(0)))
   }
 
   most_dots
