@@ -20,7 +20,7 @@ pub fn show(record: Record, session: Record) {
     } else {
       show_verdict(record)
       show_curve(record)
-      show_averages(record, session)
+      show_averages(record, session, columns)
     }
   }))
 }
@@ -39,7 +39,7 @@ fn show_figures(record: Record, session: Record) {
   }
 
   ui.spacer()
-  show_averages(record, session)
+  show_averages(record, session, figures_width)
 }
 
 table headline(verdict: Verdict) -> Str {
@@ -67,8 +67,10 @@ fn explanation(record: Record) -> Text {
   }
 }
 
-fn show_averages(record: Record, session: Record) {
+// A word is left out if there's no room for it, so that no digit is.
+fn show_averages(record: Record, session: Record, columns: Int) {
   overall = record.average_points() else return
   lately = if session.average_points() is some(points) { ", session {points}" } else { "" }
-  ui.label("Mean points {overall}{lately}")
+  line = "Mean points {overall}{lately}"
+  ui.label(if line.size <= columns { line } else { "Mean {overall}{lately}" })
 }

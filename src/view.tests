@@ -1,4 +1,4 @@
-import ./scoring { Range }
+import ./scoring { Level, Range }
 import ./sight { visible_dots }
 
 // Runs the view with no terminal.
@@ -180,16 +180,126 @@ fn record_at_fifty(hits: Int, misses: Int) -> Record {
 }
 
 test "the verdict is shown with its reason and the curve" {
-  (hits, misses, headline, figures) = each(
-    (4, 6, "Can't tell yet", " 50%    40%       10"),
-    (2, 38, "You're overconfident", " 50%     5%       40"),
-    (38, 2, "You're underconfident", " 50%    95%       40"),
+  (hits, misses, headline, figures, advice) = each(
+    (4, 6, "Can't tell yet", " 50%    40%       10", "could be luck"),
+    (2, 38, "You're overconfident", " 50%     5%       40", "wider"),
+    (38, 2, "You're underconfident", " 50%    95%       40", "narrower"),
   )
 
   var player = Player.new(80, 24, record: record_at_fifty(hits, misses))
   screen = player.screen()
   expect screen.contains(headline) and screen.contains(figures) and screen.contains("◆")
   expect screen.contains("{hits} hits against {(hits + misses) / 2}.0 expected.")
+  expect ["could be luck", "wider", "narrower"].filter(words => screen.contains(words)) == [advice]
+}
+
+// The first is in the wide layout, and the others in the narrow one.
+test "the session's mean covers just this session, and the other mean covers every round" {
+  (columns, rows, keys, label) =
+    each((80, 24, "", "Mean points"), (40, 24, "", "Mean points"), (30, 10, "c", "Mean"))
+
+  // Each of these 10 hits is worth 100.
+  var player = Player.new(columns, rows, record: record_at_fifty(10, 0)), points = 0
+  before = player.press(keys)
+  expect before.contains("Mean points 100") and not before.contains("session")
+
+  for played in 1..=2 {
+    points += 200 - 20 * player.watch()
+    overall = (1000 + points).mul_div(1, 10 + played, :half_even) else panic("it's small")
+    screen = player.press("hhhhhhh\r{keys}")
+    expect screen.contains("{label} {overall}, session {points / played} ") and screen.contains("◆")
+  }
+}
+
+// What a player could write down about a round, from the screen alone.
+data Noted { percent: Int, low: Int, high: Int, seen: Int }
+
+fn Noted.is_hit(self) -> Bool { @low <= @seen <= @high }
+
+// This follows README.md, and doesn't use scoring.stet.
+fn Noted.points(self) -> Int {
+  miss = if @seen < @low { @low - @seen } else if @seen > @high { @seen - @high } else { 0 }
+  200 - 20 * miss - (100 - @percent) / 10 * (@high - @low)
+}
+
+fn word_after(screen: Str, before: Str) -> Text {
+  rest = screen.cut_text(before).1 else panic("there's no {before} in {screen}")
+  word = rest.words().first() else panic("nothing follows {before}")
+  word.trim_chars(ascii_set("%,"))
+}
+
+fn number_after(screen: Str, before: Str) -> Int {
+  word_after(screen, before).to_int() else panic("no number follows {before} in {screen}")
+}
+
+fn is_mean_points(shown: Int, rounds: [Noted]) -> Bool {
+  2 * (shown * rounds.size - rounds.sum(round => round.points())).abs() <= rounds.size
+}
+
+type Presses = List<u8> where it.size <= 8
+type Turns = List<Presses> where it.size <= 12
+
+test "the figures on the screen agree with a player's own notes" (
+  earlier: List<Round>,
+  turns: Turns,
+  seed: u64,
+) {
+  var player = Player.new(80, 24, seed, Record.of(earlier))
+  var notes = earlier.map(round => Noted {
+    percent: round.level.percent,
+    low: round.range.low,
+    high: round.range.high,
+    seen: round.truth,
+  })
+
+  for presses in turns {
+    seen = player.watch()
+    question = player.press(presses.map(key => "{Char("asdfhjkl"[key % 8])}").join(""))
+    low = number_after(question, "sure: ")
+    high = number_after(question, "sure: {low} to ")
+    noted = Noted { percent: number_after(question, "Be "), low, high, seen }
+    notes.push(noted)
+    expect number_after(question, "Round ") == notes.size
+    expect number_after(question, "A hit scores ") == Noted { ..noted, seen: low }.points()
+
+    answer = player.press("\r")
+    expect number_after(answer, "Round ") == notes.size
+    expect answer.contains(" {seen} dots. ") and answer.contains("Hit!") == noted.is_hit()
+    expect answer.contains("{noted.percent}% sure of {low} to {high} ")
+    expect number_after(answer, "Points: ") == noted.points()
+    expect is_mean_points(number_after(answer, "Mean points "), notes)
+    expect is_mean_points(number_after(answer, ", session "), notes[earlier.size..])
+
+    hits = notes.count(round => round.is_hit()).with_noun("hit", "hits")
+    promised = notes.sum(round => round.percent)
+    expect answer.contains(" {hits} against {promised / 100}.{promised / 10 % 10} ")
+    for level in Level.all {
+      asked = notes.filter(round => round.percent == level.percent)
+      rate = 100.0 * (F64(asked.count(round => round.is_hit())) / F64(asked.size))
+      hit = if asked.is_empty() { "-" } else { "{rate.to_fixed(0)}%" }
+      expect answer.contains(" {level.percent}%{hit.pad_start(7)}{"{asked.size}".pad_start(9)} ")
+    }
+  }
+}
+
+test "the verdict follows the whole record as it grows, in either layout" {
+  var player = Player.new(each(80, 40), 24, record: record_at_fifty(1, 9))
+  expect player.screen().contains("Can't tell yet")
+
+  // Two misses alone could be luck.
+  for _ in 0..2 {
+    _ = player.watch()
+    _ = player.press("hhhhhhh\r")
+  }
+
+  expect player.screen().contains("You're overconfident")
+
+  for _ in 0..5 {
+    _ = player.watch()
+    _ = player.press("aaaallllllllllllll\r")
+  }
+
+  expect player.screen().contains("Can't tell yet")
 }
 
 test "in a small window, c shows the curve until the next round" {
