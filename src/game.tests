@@ -25,7 +25,9 @@ test "a round is scored against the cloud that was flashed, and only once" {
 
   [round] = game.rounds else panic("there isn't one round")
   expect round.truth == cloud.dots.size and round.range == Range { low: 30, high: 71 }
-  expect game.record == Record.of([round])
+  alone = Record.of([round])
+  expect Level.all.all(level => game.record.tally(level) == alone.tally(level))
+  expect game.record.points == alone.points
 }
 
 test "a resize during the flash calls the round off" {

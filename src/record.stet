@@ -5,31 +5,81 @@ import ./scoring { Level, Round }
 pub data Tally { rounds: Size = 0, hits: Size = 0, clear_hits: Size = 0 }
   where clear_hits <= hits <= rounds
 
+// `rounds` is there for the claims alone, and takes no room.
 pub type Record {
   tallies: [Tally; Level.all.size] = [Tally {}; Level.all.size],
   pub readonly points: Int = 0,
+  pub readonly rounds: ProofOnly<List<Round>> = proof_only([]),
+}
+  // Each level's figures are those of its rounds.
+  claim every level: Level {
+    @tallies[Int(level)].rounds == @rounds.count(round => round.level == level)
+      and @tallies[Int(level)].hits == @rounds.count(round => round.level == level and holds(round))
+      and @tallies[Int(level)].clear_hits
+        == @rounds.count(round => round.level == level and holds_clearly(round))
+  }
+
+  // So are the totals.
+  claim @tallies.sum(tally => tally.rounds) == @rounds.size
+  claim @tallies.sum(tally => tally.hits) == @rounds.count(round => holds(round))
+  claim @tallies.sum(tally => tally.clear_hits) == @rounds.count(round => holds_clearly(round))
+  claim @points == @rounds.sum(round => round.points())
+
+// These say what a hit and a clear hit are, apart from the code that counts them.
+pub spec fn holds(round: Round) -> Bool { round.range.low <= round.truth <= round.range.high }
+
+pub spec fn holds_clearly(round: Round) -> Bool {
+  holds(round) and round.truth != round.range.low and round.truth != round.range.high
 }
 
-pub fn Record.new() -> Record { Record {} }
+pub fn Record.new() -> Record {
+  claim result.rounds.is_empty()
+
+  Record {}
+}
 
 pub fn Record.of(rounds: [Round]) -> Record {
+  claim result.rounds == rounds
   claim every level: Level {
     result.tally(level).rounds == rounds.count(round => round.level == level)
       and result.tally(level).hits == rounds.count(round => round.level == level and round.is_hit())
   }
 
   var record = Record {}
-  for round in rounds { record.add(round) }
+  for at, round in rounds {
+    invariant record.rounds == rounds[..at]
+
+    record.add(round)
+  }
+
   record
 }
 
-pub fn Record.tally(self, level: Level) -> Tally { @tallies[Int(level)] }
+pub fn Record.tally(self, level: Level) -> Tally {
+  claim result.rounds == @rounds.count(round => round.level == level)
+  claim result.hits == @rounds.count(round => round.level == level and holds(round))
+  claim result.clear_hits == @rounds.count(round => round.level == level and holds_clearly(round))
 
-pub fn Record.round_count(self) -> Int { @tallies.sum(tally => tally.rounds) }
+  @tallies[Int(level)]
+}
 
-pub fn Record.hits(self) -> Int { @tallies.sum(tally => tally.hits) }
+pub fn Record.round_count(self) -> Int {
+  claim result == @rounds.size
 
-pub fn Record.clear_hits(self) -> Int { @tallies.sum(tally => tally.clear_hits) }
+  @tallies.sum(tally => tally.rounds)
+}
+
+pub fn Record.hits(self) -> Int {
+  claim result == @rounds.count(round => holds(round))
+
+  @tallies.sum(tally => tally.hits)
+}
+
+pub fn Record.clear_hits(self) -> Int {
+  claim result == @rounds.count(round => holds_clearly(round))
+
+  @tallies.sum(tally => tally.clear_hits)
+}
 
 // Returns the hits that a perfectly calibrated player would average in the same rounds.
 pub fn Record.expected_hits(self) -> F64 {
@@ -37,6 +87,7 @@ pub fn Record.expected_hits(self) -> F64 {
 }
 
 pub fn Record.add(edit self, round: Round) {
+  claim @rounds == old @rounds + [round]
   claim @points == old @points + round.points()
   claim @round_count() == (old self).round_count() + 1
 
@@ -49,10 +100,18 @@ pub fn Record.add(edit self, round: Round) {
   }
 
   @points += round.points()
+  @rounds = proof_only(@rounds + [round])
 }
 
 // Returns the mean points for a round, to the nearest point, or none if there are no rounds.
 pub fn Record.average_points(self) -> Int? {
+  claim (result is none) == @rounds.is_empty()
+  claim if result is some(mean) {
+    -@rounds.size
+      <= 2 * (mean * @rounds.size - @rounds.sum(round => round.points()))
+      <= @rounds.size
+  }
+
   if @round_count() == 0 { none } else { @points.mul_div(1, @round_count(), :half_even) }
 }
 
