@@ -20,12 +20,13 @@ pub type Phase =
   | too_small   // The window had no room for a cloud.
   | called_off  // The window was resized during the flash.
 
-// `record` covers earlier sessions too, and `rounds` only this one.
+// `record` covers the `earlier` sessions too, and `rounds` only this one.
 pub type Game {
   pub readonly phase: Phase = :welcome,
   pub readonly window: Window = Window { columns: 0, rows: 0 },
   pub readonly record: Record,
   pub readonly rounds: List<Round> = [],
+  pub readonly earlier: ProofOnly<List<Round>>,
   levels_to_come: List<Level> = [],
   rng: Rng,
 }
@@ -35,7 +36,41 @@ pub type Game {
   // The answer is the number of dots in the cloud.
   claim if @phase is :answer(round, cloud) { round.truth == cloud.dots.size }
 
-pub fn Game.new(record: Record, seed: u64) -> Game { Game { record, rng: random.new(seed) } }
+  // The record that's judged has every round that was played, once, and no other.
+  claim @record.rounds == @earlier + @rounds
+  claim every method { @earlier == old @earlier }
+
+  // Only locking in adds a round, and nothing changes one or takes it back.
+  claim every method except [lock_in] { @rounds == old @rounds }
+
+  // Nothing else gives an answer, or gets out of a question.
+  claim every method except [lock_in] {
+    if @phase is :answer(_, _) { @phase == old @phase }
+  }
+
+  claim every method except [lock_in] {
+    if old @phase is :guess(before) {
+      @phase is :guess(after) and after.cloud == before.cloud and after.level == before.level
+    }
+  }
+
+  // A question is only ever about the cloud that was just flashed.
+  claim every method {
+    if @phase is :guess(question) and old @phase is not :guess(_) {
+      old @phase == :flash(question.cloud) and question.range == starting_range
+    }
+  }
+
+  // A cloud doesn't change while it's flashed.
+  claim every method {
+    if old @phase is :flash(_) and @phase is :flash(_) { @phase == old @phase }
+  }
+
+pub fn Game.new(record: Record, seed: u64) -> Game {
+  claim result.earlier == record.rounds and result.rounds.is_empty() and result.phase is :welcome
+
+  Game { record, earlier: proof_only(record.rounds), rng: random.new(seed) }
+}
 
 pub fn Game.is_between_rounds(self) -> Bool {
   @phase is :welcome | :answer(_, _) | :too_small | :called_off
@@ -56,6 +91,12 @@ pub fn Game.start_round(edit self) {
 }
 
 pub fn Game.start_flash(edit self) {
+  claim if old @phase is :get_ready {
+    if patterns.fits(@window) { @phase is :flash(_) } else { @phase is :too_small }
+  } else {
+    @phase == old @phase
+  }
+
   if @phase is not :get_ready { return }
   @phase = if patterns.scatter(@window, edit @rng) is some(cloud) {
     :flash(cloud)
@@ -96,6 +137,14 @@ pub fn Game.nudge(edit self, low_step: i8, high_step: i8) {
 
   claim @rounds == old @rounds
 
+  // If there's room, each bound moves by just its step.
+  claim if old @phase is :guess(before) and @phase is :guess(after) {
+    if 0 <= before.range.low + low_step <= before.range.high + high_step <= scoring.max_count {
+      after.range.low == before.range.low + low_step
+        and after.range.high == before.range.high + high_step
+    }
+  }
+
   if edit @phase is :guess(question) {
     question.range = nudged(question.range, low_step, high_step)
   }
@@ -120,6 +169,10 @@ pub fn Game.lock_in(edit self) {
       and @rounds == old @rounds + [round]
   } else {
     @phase == old @phase and @rounds == old @rounds
+  }
+
+  claim if old @phase is :guess(_) and @phase is :answer(round, _) {
+    @record.rounds == old @record.rounds + [round]
   }
 
   :guess(question) = @phase else return
