@@ -13,7 +13,15 @@ History is Json { is_saved = true }
 // Another session holds the file only while it saves, so a longer wait means that it's suspended.
 const max_wait = 2s
 
-pub fn History.rounds(self) -> List<Round> { @sessions.values().flat_map(rounds => rounds) }
+pub fn History.rounds(self) -> List<Round> {
+  // No session's round is left out or repeated.
+  claim every round: Round {
+    result.count(other => other == round)
+      == @sessions.values().sum(rounds => rounds.count(other => other == round))
+  }
+
+  @sessions.values().flat_map(rounds => rounds)
+}
 
 fn History.put(edit self, session: Str, rounds: [Round]) {
   claim @sessions.get(session) is some(saved) and saved == rounds

@@ -69,6 +69,14 @@ fn run_on_screen(edit state: State, path: Path) -> ui.Ending {
 }
 
 fn play(options: Options) -> ui.Ending {
+  // The game starts from the rounds that were saved.
+  claim before run_on_screen(starting, file) {
+    last history.load(loaded_file) returned loaded
+      and loaded_file == file
+      and starting.app.game.earlier == loaded.rounds()
+      and starting.app.game.rounds.is_empty()
+  }
+
   // The library would assume 80 by 24, and a smaller window would then lose dots.
   if Terminal.size(:output) is :unknown {
     fail Failure { message: "can't use the terminal: there's none, or it doesn't report its size" }

@@ -11,6 +11,10 @@ const figures_width = 32
 const min_curve_width = 36
 
 pub fn show(record: Record, session: Record) {
+  // The verdict and the curve are of the whole record, and not just of this session.
+  claim before verdict.of(judged) { judged.rounds == record.rounds }
+  claim before curve.draw(_, drawn) { drawn.rounds == record.rounds }
+
   ui.panel("Calibration", height: :fill, padding: (1, 0), () => ui.with_size((columns, rows) => {
     if columns >= min_curve_width + 2 + figures_width and rows >= 12 {
       ui.row(height: :fill, gap: 2, () => {

@@ -4,7 +4,7 @@
 // would sooner or later accuse everyone. So this uses a likelihood ratio, which for a calibrated
 // player is a fair bet that starts at 1. By Ville's inequality, the chance that it ever reaches N
 // is at most 1 in N, however long they play.
-import ./record { Record }
+import ./record { Record, holds, holds_clearly }
 import ./scoring { Level }
 
 pub type Verdict = overconfident | underconfident | cannot_tell
@@ -18,7 +18,15 @@ const biases = [1.2, 1.5, 2.0, 3.0, 5.0, 10.0]
 
 // Counts are whole numbers, so an honest range holds a little more than its level with its bounds,
 // and a little less without them. A count on a bound is taken whichever way favors the player.
-pub fn of(record: Record) -> Verdict { judge(record, record.hits(), record.clear_hits()) }
+pub fn of(record: Record) -> Verdict {
+  claim last judge(judged, hits, clear_hits) returned found
+    and found == result
+    and identical(judged, record)
+    and hits == record.rounds.count(round => holds(round))
+    and clear_hits == record.rounds.count(round => holds_clearly(round))
+
+  judge(record, record.hits(), record.clear_hits())
+}
 
 fn judge(record: Record, hits: Int, clear_hits: Int) -> Verdict {
   if evidence(bias => likelihood_ratio(record, hits, 1.0 / bias)) >= evidence_needed {

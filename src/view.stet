@@ -119,6 +119,10 @@ fn show_cloud(shown: Cloud) {
 }
 
 fn show_game(app: App) {
+  claim before report.show(whole, session) {
+    whole.rounds == app.game.earlier + app.game.rounds and session.rounds == app.game.rounds
+  }
+
   game = app.game
   has_room_for_both = game.window.rows >= tall_rows
   if app.page is not :curve {
