@@ -3,6 +3,7 @@
 // A belief is a list of the counts that a player thinks possible, all equally likely. A count
 // that's likelier is listed more often. Honesty is defined by the level's percent alone, so wrong
 // prices would fail the proof.
+import ./record { holds, holds_clearly }
 import ./scoring { Count, Level, Range, Round }
 
 // Each bound of an honest range cuts off half of the doubt. At 90%, the truth is beyond it with a
@@ -37,6 +38,30 @@ pub proof fn honesty_pays(belief: [Count], level: Level, honest: Range, other: R
   points_split_by_bound(belief, level, other)   // for either range, so compare the costs.
   honest_low_costs_least(belief, level, honest.low, other.low)
   honest_high_costs_least(belief, level, honest.high, other.high)
+}
+
+// The verdict counts on this. If a belief is right, an honest range is a hit at least as often as
+// its level says, and a clear hit at most as often. So playing for points can't itself look over-
+// or underconfident.
+pub proof fn honesty_is_calibrated(belief: [Count], level: Level, range: Range) {
+  require is_honest(belief, level, range)
+  claim 100 * belief.count(truth => holds(Round { level, range, truth }))
+    >= level.percent * belief.size
+  claim 100 * belief.count(truth => holds_clearly(Round { level, range, truth }))
+    <= level.percent * belief.size
+
+  hits_are_what_is_left(belief, level, range)
+}
+
+// Every belief has an honest range at every level, so the claims above always apply.
+pub proof fn honesty_is_possible(belief: [Count], level: Level) {
+  require belief.size > 0
+  claim any range: Range { is_honest(belief, level, range) }
+
+  low = honest_low_from(belief, level, 0)
+  high = honest_high_from(belief, level, scoring.max_count)
+  bounds_are_in_order(belief, low, high)
+  prove is_honest(belief, level, Range { low, high })
 }
 
 spec fn below(belief: [Count], bound: Int) -> Int { belief.count(truth => truth < bound) }
@@ -139,4 +164,49 @@ proof fn honest_high_costs_least(belief: [Count], level: Level, honest: Int, oth
     if honest - 1 > other { high_steps(belief, level, honest - 1, other) }
     honest_high_costs_least(belief, level, honest, other + 1)
   }
+}
+
+proof fn hits_are_what_is_left(belief: [Count], level: Level, range: Range) {
+  claim belief.count(truth => holds(Round { level, range, truth }))
+    == belief.size - below(belief, range.low) - above(belief, range.high)
+  claim belief.count(truth => holds_clearly(Round { level, range, truth }))
+    == if range.low == range.high {
+      0
+    } else {
+      belief.size - below(belief, range.low + 1) - above(belief, range.high - 1)
+    }
+
+  if belief.size > 0 {
+    hits_are_what_is_left(belief[..belief.size - 1], level, range)
+  }
+}
+
+// These move a bound inward from the end of the scale, until it cuts off enough.
+spec fn honest_low_from(belief: [Count], level: Level, low: Count) -> Count {
+  claim if 200 * below(belief, low) <= (100 - level.percent) * belief.size {
+    is_honest_low(belief, level, result)
+  }
+
+  decreases scoring.max_count - low
+
+  if low == scoring.max_count or is_honest_low(belief, level, low) { return low }
+  honest_low_from(belief, level, low + 1)
+}
+
+spec fn honest_high_from(belief: [Count], level: Level, high: Count) -> Count {
+  claim if 200 * above(belief, high) <= (100 - level.percent) * belief.size {
+    is_honest_high(belief, level, result)
+  }
+
+  decreases high
+
+  if high == 0 or is_honest_high(belief, level, high) { return high }
+  honest_high_from(belief, level, high - 1)
+}
+
+// If the bounds crossed, every count would be beyond one of them.
+proof fn bounds_are_in_order(belief: [Count], low: Int, high: Int) {
+  claim low <= high or below(belief, low) + above(belief, high) >= belief.size
+
+  if belief.size > 0 { bounds_are_in_order(belief[..belief.size - 1], low, high) }
 }

@@ -50,5 +50,11 @@ pub fn Round.points(self) -> Int {
   // Covering every count earns nothing, though it can't miss.
   claim if @range.low == 0 and @range.high == max_count { result <= 0 }
 
+  // These are the prices that the player is told.
+  claim result
+    == 200
+      - (100 - @level.percent) / 10 * (@range.high - @range.low)
+      - 20 * (@truth - @truth.clamp(@range.low, @range.high)).abs()
+
   perfect_points - @width_cost() - @miss_cost()
 }
