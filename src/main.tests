@@ -4,8 +4,9 @@ import system { FakeDisk, FakeEnv, FakeLog, FakeStdin, FakeStdout }
 import unix { FakeTerminal }
 import extra/tui
 import server/scenarios {
-  HostProcess, becomes_true, main_host, read_file, run_command, start_command, write_file,
+  HostProcess, becomes_true, main_host, read_file, run_command, start_command, wait, write_file,
 }
+import ./sight { visible_dots }
 
 const usual_file = "/home/ann/.local/share/dots/history.json"
 
@@ -13,11 +14,13 @@ fn with_machine(scene: fn()) {
   scenarios.run(main, autostart: false, settings: ["HOME=/home/ann"], scene)
 }
 
-fn screen(process: HostProcess) -> Text {
+fn frame(process: HostProcess) -> tui.Frame {
   var pane = tui.Pane.new(80, 24, 0)
   _ = pane.push(process.terminal_output().bytes)
-  pane.frame(0).text()
+  pane.frame(0)
 }
+
+fn screen(process: HostProcess) -> Text { frame(process).text() }
 
 // Types the keys, and waits for the screen to show the text.
 fn press(process: HostProcess, keys: Str, expected: Str) {
@@ -136,6 +139,41 @@ test "a resize during the flash keeps nothing" with scenarios {
     process.resize(80, 20)
     press(process, "", "doesn't count")
     expect quit(process) == 0 and saved_rounds() == 0
+  })
+}
+
+// The simulated machine resumes from Ctrl-Z by itself, so test/suspend.py has the real thing.
+test "Ctrl-Z at any moment of a round leaves its count as it was seen" with scenarios {
+  with_machine(() => {
+    process = start()
+    process.type_text(" ")
+    ticks_before = each(0, 5, 6, 7, 13, 14)
+    var counts = List<Int>()
+    for tick in 0..40 {
+      if tick == ticks_before { process.type_text("\x1a") }
+      wait(100ms)
+      seen = visible_dots(frame(process)).size
+      if seen > 0 { counts.push(seen) }
+    }
+
+    press(process, "\r", "Points:")
+    expect counts.size == 8 and counts.all(seen => screen(process).contains(" {seen} dots."))
+  })
+}
+
+test "a stop before the flash doesn't use up its time" with scenarios {
+  with_machine(() => {
+    process = start()
+    press(process, " ", "Get ready")
+    process.signal(:stop)
+    wait(3s)
+    process.signal(:cont)
+    expect becomes_true(5s, () => screen(process).contains("◉"))
+    seen = visible_dots(frame(process)).size
+    wait(300ms)
+    expect visible_dots(frame(process)).size == seen
+    press(process, "", "enter lock in")
+    press(process, "\r", " {seen} dots.")
   })
 }
 
