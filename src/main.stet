@@ -8,6 +8,7 @@ import settings
 import terminal
 import uuid
 import extra/term_ui as ui
+import ./cloud { Window }
 import ./game { Game }
 import ./history
 import ./record { Record }
@@ -53,12 +54,18 @@ fn State.save_new_round(edit self, path: Path) {
   @save(path) catch e { @app.warning = "Not saved: {e}" }
 }
 
+// A terminal that has stopped reporting its size isn't known to have room for any dot.
+fn reported_window() -> Window {
+  :ok(columns, rows) = Terminal.size(:output) else return Window { columns: 0, rows: 0 }
+  Window { columns, rows }
+}
+
 // Takes over the terminal, runs the view until it ends, and then puts the terminal back.
 fn run_on_screen(edit state: State, path: Path) -> ui.Ending {
   options = ui.Options { uses_mouse: false }
   (ending, received) = terminal.full_screen(time_to_stop, screen => with ScreenIo = screen.io() {
     ui.run(edit state, options, (edit draft, edit provider) => with ui.View = edit provider {
-      view.show(edit draft.app)
+      view.show(edit draft.app, reported_window())
       draft.save_new_round(path)
     })
   })

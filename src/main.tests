@@ -161,6 +161,35 @@ test "Ctrl-Z at any moment of a round leaves its count as it was seen" with scen
   })
 }
 
+// The flash's timer and the resize are both waiting when it wakes.
+test "a resize while the program is stopped in a flash keeps nothing" with scenarios {
+  with_machine(() => {
+    process = start()
+    press(process, " ", "◉")
+    process.signal(:stop)
+    wait(3s)
+    (columns, rows) = each((80, 23), (79, 24))
+    process.resize(columns, rows)
+    process.signal(:cont)
+    press(process, "\r", "doesn't count")
+    expect quit(process) == 0 and saved_rounds() == 0
+  })
+}
+
+test "a terminal that stops reporting its size gets no flash until it has one again"
+    with scenarios {
+  with_machine(() => {
+    process = start()
+    process.resize(each(0, 80), 0)
+    press(process, " ", "Too small")
+    expect not process.terminal_output().contains("◉")
+
+    process.resize(80, 24)
+    play_round(process)
+    expect quit(process) == 0 and saved_rounds() == 1
+  })
+}
+
 test "a stop before the flash doesn't use up its time" with scenarios {
   with_machine(() => {
     process = start()

@@ -49,9 +49,17 @@ pub data App { game: Game, page: Page = :round, warning: Text = "" }
 
 // This runs again after every key or timer, so it changes the state only inside a handler. The
 // exception is telling the game the window's size, which does nothing the second time.
-pub fn show(edit app: App) {
+//
+// `reported` is the size that the terminal gives at this moment. The library's own can be too
+// large, since it may run a timer before it hears of a resize, and it assumes 80 by 24 if there's
+// no size.
+pub fn show(edit app: App, reported: Window) {
   ui.with_size((columns, rows) => {
-    app.game.resize(Window { columns, rows })
+    app.game.resize(Window {
+      columns: min(columns, reported.columns),
+      rows: min(rows, reported.rows),
+    })
+
     handle_events(edit app)
     match app.game.phase {
       :get_ready => show_get_ready()

@@ -2,15 +2,20 @@ import ./scoring { Level, Range }
 import ./sight { visible_dots }
 
 // Runs the view with no terminal.
-type Player { app: App, session: ui.Session }
+type Player { app: App, session: ui.Session, window: Window }
 
 fn Player.new(columns: Int, rows: Int, seed: u64 = 1, record: Record = Record.new()) -> Player {
-  Player { app: App { game: Game.new(record, seed) }, session: ui.Session.new((columns, rows)) }
+  Player {
+    app: App { game: Game.new(record, seed) },
+    session: ui.Session.new((columns, rows)),
+    window: Window { columns, rows },
+  }
 }
 
 fn Player.frame(edit self) -> tui.Frame {
   edit app = @app
-  @session.render((edit provider) => with ui.View = edit provider { show(edit app) })
+  window = @window
+  @session.render((edit provider) => with ui.View = edit provider { show(edit app, window) })
 }
 
 fn Player.screen(edit self) -> Text { @frame().text() }
@@ -29,6 +34,7 @@ fn Player.wait(edit self, time: Duration) -> Text {
 
 fn Player.resize(edit self, columns: Int, rows: Int) -> Text {
   @session.resize((columns, rows))
+  @window = Window { columns, rows }
   @screen()
 }
 
@@ -106,6 +112,19 @@ test "a resize during the flash is explained" {
   _ = player.press(" ")
   _ = player.wait(get_ready_time)
   expect player.resize(80, 23).contains("that round doesn't count")
+}
+
+test "a cloud fits the terminal, even before the library has heard of a resize" {
+  var player = Player.new(80, 24)
+  (columns, rows) = each((30, 10), (200, 60))
+  player.window = Window { columns, rows }
+  _ = player.press(" ")
+  _ = player.wait(get_ready_time)
+  seen = visible_dots(player.frame()).keys()
+  expect seen.all(((column, row)) => column < columns and row < rows)
+
+  _ = player.wait(flash_time)
+  expect player.press("\r").contains("{seen.size} dots.")
 }
 
 type Step = press_space | press_enter | wait(ms: u8) | finish_timer | resize(columns: u8, rows: u8)
