@@ -37,6 +37,10 @@ test "a file that isn't a valid history is refused and left alone" {
     `{"sessions":{},"added_later":1}`,
     `{"sessions":{"a":[{"level":"ninety","range":{"low":70,"high":40},"truth":55}]}}`,
     `{"sessions":{"a":[{"level":"ninety","range":{"low":40,"high":70},"truth":-1}]}}`,
+
+    // Saving would drop a part of each of these.
+    `{"sessions":{"a":[{"level":"ninety","range":{"low":40,"high":70},"truth":55,"note":1}]}}`,
+    `{"sessions":{"a":[{"level":"ninety","range":{"low":40,"high":70},"truth":55}],"a":[]}}`,
   )
 
   Fs.files["history.json"] = copy contents.bytes

@@ -26,6 +26,9 @@ const time_to_stop = 5s
 
 type Failure { message: LogLine }
 
+// Nothing else writes a file.
+claim never uses files except [files.read, io.make_private_folders, history.save]
+
 // `tried` and `saved` count this session's rounds.
 type State { app: App, session: Text, tried: Size = 0, saved: Size = 0 }
 
@@ -39,6 +42,15 @@ fn history_path(options: Options) -> Path {
 }
 
 fn State.save(edit self, path: Path) {
+  // All of this session's rounds are saved, under its own id.
+  claim before history.save(file, session, played) {
+    file == path and session == old @session and played == old @app.game.rounds
+  }
+
+  // Rounds count as saved only once that has succeeded.
+  claim if succeeds { @saved == @app.game.rounds.size } else { @saved == old @saved }
+  claim if @saved != old @saved { history.save returned _ }
+
   rounds = @app.game.rounds
   if @saved == rounds.size { return }
   history.save(path, @session, rounds)
@@ -48,6 +60,15 @@ fn State.save(edit self, path: Path) {
 // This runs before the answer is drawn, so quitting at the sight of a miss can't undo it. After a
 // failure the game goes on, and the next save includes what this one couldn't.
 fn State.save_new_round(edit self, path: Path) {
+  // A new round is saved, or else there's a warning, which stays until the next try.
+  claim if old @tried == @app.game.rounds.size {
+    @app.warning == old @app.warning
+  } else {
+    @saved == @app.game.rounds.size or not @app.warning.is_empty()
+  }
+
+  claim if @saved != old @saved { history.save returned _ }
+
   if @tried == @app.game.rounds.size { return }
   @tried = @app.game.rounds.size
   @app.warning = ""

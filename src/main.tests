@@ -5,7 +5,9 @@ import unix { FakeTerminal }
 import extra/tui
 import server/scenarios {
   HostProcess, becomes_true, main_host, read_file, run_command, start_command, wait, write_file,
+  power_loss, set_disk_fault,
 }
+import ./scoring { Level }
 import ./sight { visible_dots }
 
 const usual_file = "/home/ann/.local/share/dots/history.json"
@@ -109,6 +111,75 @@ test "a full disk is reported, and the round is saved once there's room" with sc
     play_round(process)
     expect not screen(process).contains("Not saved") and saved_rounds() == 2
     expect quit(process) == 0
+  })
+}
+
+test "the answer is shown only once its round would survive a power loss" with scenarios {
+  with_machine(() => {
+    process = start()
+    press(process, " ", "enter lock in")
+    set_disk_fault(:slow(200ms))
+    process.type_text("\r")
+    for _ in 0..1000 {
+      if screen(process).contains("Points:") { break }
+      wait(10ms)
+    }
+
+    expect screen(process).contains("Points:")
+    power_loss()
+    expect saved_rounds() == 1
+  })
+}
+
+test "a round is kept if the key that ends the program comes right behind Enter" with scenarios {
+  with_machine(() => {
+    process = start()
+    press(process, " ", "enter lock in")
+    (keys, exit_code) = each(("\rq", 0), ("\r\x03", 130))
+    process.type_text(keys)
+    expect process.wait_for_exit(5s) == exit_code and saved_rounds() == 1
+  })
+}
+
+test "the file holds the round as it was played" with scenarios {
+  with_machine(() => {
+    process = start()
+    press(process, " ", "◉")
+    seen = visible_dots(frame(process)).size
+    press(process, "", "enter lock in")
+    level = Level.all.first_where(level => screen(process).contains("Be {level.percent}% sure"))
+      else panic("no level is named")
+    press(process, "ak\r", "Points:")
+    round = `[{"level":"` + level.name + `","range":{"low":30,"high":71},"truth":` + "{seen}" + `}]`
+    expect (read_file(usual_file) else "").contains(round)
+  })
+}
+
+test "a save that failed is tried again however the program ends" with scenarios {
+  with_machine(() => {
+    process = start()
+    main_host().edit_disk(disk => disk.free_bytes = 0)
+    play_round(process)
+    expect screen(process).contains("Not saved") and saved_rounds() == 0
+
+    main_host().edit_disk(disk => disk.free_bytes = 1_000_000)
+    match each(0..4) {
+      0 => process.type_text("q")
+      1 => process.type_text("\x03")
+      2 => process.signal(:term)
+      else => process.signal(:hup)
+    }
+
+    expect process.wait_for_exit(5s) is not none and saved_rounds() == 1
+  })
+}
+
+test "a history that can't be read isn't taken for an empty one" with scenarios {
+  with_machine(() => {
+    write_file("old/rounds.json", `{"sessions":{}}`)
+    process = start_command("--history old", has_terminal: true)
+    expect process.wait_for_exit(5s) == 1
+    expect process.terminal_output().contains("can't read the history")
   })
 }
 

@@ -333,6 +333,16 @@ test "in a small window, c shows the curve until the next round" {
   expect player.screen().contains("sure: 40 to 70")
 }
 
+test "a failed save is shown with the answer and with the curve, in any window" (
+  columns: u8,
+  rows: u8,
+) {
+  var player = Player.new(Int(columns) + 30, rows / 4 + 10)
+  _ = player.watch()
+  player.app.warning = "Not saved: the disk is full, and this goes on for longer than a row"
+  expect player.press("\r").contains("Not saved") and player.press("c").contains("Not saved")
+}
+
 test "v shows the same dots again, but only after the answer and in the same window" {
   var player = Player.new(80, 24)
   _ = player.press(" ")
