@@ -52,7 +52,8 @@ test "the dots show for a moment, and vanish before the level is named" {
   var player = Player.new(80, 24)
   expect player.screen().contains("space flash")
   expect player.press(" ").trim() == "Get ready"
-  flash = player.wait(600ms)
+  expect player.wait(599ms).trim() == "Get ready"
+  flash = player.wait(1ms)
   expect flash.count(dot) >= 20 and flash.replace(dot, "").is_blank()
   expect player.press(" \raf") == flash and player.wait(799ms) == flash
 
@@ -365,4 +366,53 @@ test "two clouds of different counts are followed by the same screen" {
 
   // There's one for each level.
   expect screens.size == 5 and screens.all((_, counts) => counts.size > 1)
+}
+
+// Seeds that are followed by the same level, after a small cloud and after a large one.
+fn seeds_of_unlike_clouds(columns: Int, rows: Int) -> (u64, u64) {
+  var small_by_level = Map<Level, u64>()
+  for seed in 0..1000 {
+    var game = Game.new(Record.new(), u64(seed))
+    game.resize(Window { columns, rows })
+    game.start_round()
+    game.start_flash()
+    :flash(shown) = copy game.phase else panic("there's no flash")
+    game.end_flash()
+    :guess(question) = game.phase else panic("there's no question")
+    if shown.count() < 30 { small_by_level[question.level] = u64(seed) }
+    if shown.count() > 45 and small_by_level.get(question.level) is some(small) {
+      return (small, u64(seed))
+    }
+  }
+
+  panic("no two clouds were unlike")
+}
+
+type Probe = key(Int) | pause(ms: u16) | resize(columns: u8, rows: u8)
+type Probes = List<Probe> where it.size <= 24
+
+// This compares colors too. The keys are any that the screen listens for, apart from Enter.
+test "until the range is locked in, nothing tells one cloud from another" (probes: Probes) {
+  (columns, rows) = each((80, 24), (30, 10))
+  (small_seed, large_seed) = seeds_of_unlike_clouds(columns, rows)
+  var small = Player.new(columns, rows, small_seed), large = Player.new(columns, rows, large_seed)
+  expect small.watch() < large.watch()
+  expect small.frame().runs() == large.frame().runs()
+
+  for probe in probes {
+    events = small.session.active_events()
+    expect events == large.session.active_events()
+    keys = events.filter(event => event is not :key(:enter, _))
+    small.try_out(probe, keys)
+    large.try_out(probe, keys)
+    expect small.frame().runs() == large.frame().runs()
+  }
+}
+
+fn Player.try_out(edit self, probe: Probe, keys: [tui.Event]) {
+  match probe {
+    :key(choice) => @session.send_event(keys[choice.floor_mod(keys.size)])
+    :pause(ms) => _ = @wait(Duration.from_ms(ms))
+    :resize(columns, rows) => _ = @resize(columns / 2, rows / 4)
+  }
 }
