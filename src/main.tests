@@ -86,6 +86,47 @@ test "--history keeps a separate record" with scenarios {
   })
 }
 
+test "the history is under XDG_DATA_HOME if that's set" with scenarios {
+  scenarios.run(main, autostart: false, settings: ["HOME=/home/ann", "XDG_DATA_HOME=/data"], () => {
+    play_round(start())
+    expect saved_rounds("/data/dots/history.json") == 1 and saved_rounds() == 0
+  })
+}
+
+// With the same clouds a player would learn the counts, and with the same id lose a session.
+test "each session has clouds of its own, and a whole UUID" with scenarios {
+  with_machine(() => {
+    var clouds = Set<Text>()
+    for process in [start(), start()] {
+      press(process, " ", "◉")
+      clouds.add(screen(process))
+      press(process, "", "enter lock in")
+      press(process, "\r", "Points:")
+    }
+
+    ids = (read_file(usual_file) else "").split('"').filter(word => word.count("-") == 4)
+    expect clouds.size == 2 and ids.map(id => id.size) == [36, 36]
+  })
+}
+
+test "a session that's stopped while it saves doesn't hang another, and neither loses a round"
+    with scenarios {
+  with_machine(() => {
+    (stopped, other) = (start(), start())
+    press(stopped, " ", "enter lock in")
+    set_disk_fault(:slow(200ms))
+    stopped.type_text("\r")
+    wait(100ms)
+    stopped.signal(:stop)
+    set_disk_fault(:ok)
+
+    play_round(other)
+    expect screen(other).contains("Not saved")
+    stopped.signal(:cont)
+    expect quit(stopped) == 0 and quit(other) == 0 and saved_rounds() == 2
+  })
+}
+
 test "sessions that lock in at the same moment keep all of their rounds" with scenarios {
   with_machine(() => {
     processes = [start(), start(), start()]

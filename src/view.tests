@@ -189,6 +189,38 @@ test "the answer says how the range did" {
   expect player.press("aaaallllllllllllll\r").contains("Hit!")
 }
 
+// The number line has a column for each count here, after two for the border and the padding.
+test "the number line marks the range as it's set, and then the count" {
+  from_30_to_71 = List.filled_by(42, i => 2 + 30 + i)
+  var player = Player.new(205, 24)
+  seen = player.watch()
+  expect columns_of('█', player.press("ak")) == from_30_to_71
+
+  answer = player.press("\r")
+  expect columns_of('█', answer) == from_30_to_71
+  expect columns_of('▼', answer) == [2 + seen]
+}
+
+fn columns_of(mark: Char, screen: Str) -> List<Int> {
+  var found = List<Int>()
+  for line in screen.lines() {
+    for column, char in line.char_list() {
+      if char == mark { found.push(column) }
+    }
+  }
+
+  found
+}
+
+test "Esc goes back to the answer from the curve and from the dots" {
+  var player = Player.new(80, 24)
+  _ = player.watch()
+  answer = player.press("\r")
+  expect player.press(each("c", "v")) != answer
+  player.session.send_event(:key(:escape, :plain))
+  expect player.screen() == answer
+}
+
 fn record_at_fifty(hits: Int, misses: Int) -> Record {
   var record = Record.new()
   for played in 0..hits + misses {
@@ -342,6 +374,9 @@ test "a failed save is shown with the answer and with the curve, in any window" 
   _ = player.watch()
   player.app.warning = "Not saved: the disk is full, and this goes on for longer than a row"
   expect player.press("\r").contains("Not saved") and player.press("c").contains("Not saved")
+  expect player.frame().runs().any(row => row.any(run => {
+    run.text.contains("Not saved") and run.style.color is :red and run.style.background is :usual
+  }))
 }
 
 test "v shows the same dots again, but only after the answer and in the same window" {
