@@ -3,6 +3,7 @@
 ## Open questions
 - **How unlikely must luck be?** The spec doesn't say. The player sees the verdict after every round, so the limit is on a whole lifetime of play: at most 1 well-calibrated player in 20 is ever called overconfident or underconfident.
 - **Should old rounds fade?** The spec says "my record", so the curve and the verdict cover every saved round. A player who has improved has to outweigh the old rounds, or begin another history file.
+- **Should a round count if the terminal stalls during its flash?** The flash is timed as it's sent. If the terminal takes no output meanwhile, as on a frozen connection, the dots may show for only an instant, and the question is still asked. For now the player can quit, which leaves that round unscored. Noticing a stall would mean asking the terminal to confirm each flash.
 
 ## Rules that must always hold
 1. The count I'm scored against is exactly the number of dots that I was shown, whatever the window's size, and even if I resize it.
@@ -16,10 +17,11 @@
 - A cloud has 20 to 150 dots, and each doubling is equally likely. A small window gets fewer, down to 20 to 50 at 30 by 10. Rounds from every size of window go in the same record.
 - Each level comes up once in every five rounds of a session, in a shuffled order.
 - Every range starts at 40 to 70. Its bounds stay within 0 to 200, and one that runs into the other pushes it along.
+- Ctrl-Z pauses a round, and the rest of a flash is shown on return. If the window has another size by then, the round is called off.
 - A round that's left unanswered isn't scored or saved.
 - A count exactly on a bound is a hit, in the points and on the curve. But it's taken as a miss in the test for underconfidence, since whole numbers can force an honest range to hold more than its level.
 - The verdict weighs all levels together, and can go back to "Can't tell yet" as the record changes.
 - `v` works only while the window has the size that the cloud was made for.
 - Sessions can run at the same time. Each sees the others' rounds the next time that it starts.
 - If a save fails, the game says so and goes on, and tries again after the next round and at the end. It exits with 1 if rounds are still unsaved then.
-- It exits with 1, and changes nothing, if the history can't be understood or the terminal doesn't report its size.
+- It exits with 1, and changes nothing, if the history can't be understood or the terminal doesn't report its size at the start. One that ceases to later on is treated as too small.

@@ -24,15 +24,44 @@ It needs a UTF-8 terminal of at least 30 by 10. From 80 by 24, everything fits o
 **The verdict.** It says "Can't tell yet" until luck is an unlikely explanation. The test allows for your looking after every round: at most 1 calibrated player in 20 is ever wrongly called over- or underconfident.
 
 ## What's proved
-- Whatever you believe about the count, an honest range has a higher expected score than any range that isn't honest. A range that covers the whole scale scores 0 at best.
+**The count**
 - Every dot of a cloud is inside the window, and no two are in the same place.
-- A cloud is flashed only at the window size that it was made for, and a resize during the flash calls the round off.
-- Ending the flash, moving the bounds and locking in all keep the same cloud, and the answer is its number of dots. Locking in adds exactly one round, with your range, and then the bounds can't move.
+- A cloud is flashed only at the window size that it was made for, and a resize that the game hears of during the flash calls the round off.
+- The question is about the cloud that was just flashed, and the answer is its number of dots.
+- Only locking in ends a question or gives an answer. It adds exactly one round, with your range, and nothing changes that round or takes it back.
+
+These proofs stop at the cloud's list of dots. Drawing them, and noticing the window's size, are only tested.
+
+**The points**
+- A round's points are as given above.
+- Whatever you believe about the count, there's an honest range, and it has a higher expected score than any range that isn't honest. A range that covers the whole scale scores 0 at best.
+
+**The record that's judged**
+- A game's record is the rounds that were read from the history at the start, and then this session's, each once.
+- Its rounds, hits and clear hits (those that aren't on a bound) are the counts for those rounds, at each level and in all. So are its points, and their mean to the nearest point.
+- The verdict and the curve are given that whole record, and the session's figures are given just this session's rounds.
+- If your belief is right, an honest range is a hit at least as often as its level says, and a clear hit at most as often. The verdict's test assumes that.
+
+These proofs stop at the figures that go in. Working out the verdict from them, and printing any of them, are only tested.
+
+**Saving**
+- A save is given all of this session's rounds, and they count as saved only if it succeeds. If the save of a new round fails, a warning is set.
 - Putting a session's rounds in the history leaves every other session's as they were.
+- The compiler checks that only that save writes a file.
+
+These proofs stop at the history in memory. The file, and that a save is tried before the answer is drawn, are only tested.
+
+## What's checked at run time
+- Each saved round's numbers, as they're read.
+- That a count or a bound is from 0 to 200, and that a range's low bound isn't above its high one. Indexes and arithmetic keep a check wherever the compiler can't rule out a fault.
 
 ## What's only tested
-- Drawing the dots, and noticing the window's size. Tests count the dots on generated screens, and on emulated terminals with the built program.
-- That the screen gives nothing away before you answer.
+- That the dots can be seen: each is in its place, in the terminal's own colors, with nothing else on the screen. Tests count them on generated screens, and on emulated terminals with the built program.
+- Noticing the window's size, also after Ctrl-Z or another stop, and if the terminal ceases to report it.
+- That the screen gives nothing away before you answer, in its text or its colors, whatever else you press.
 - The verdict. Its limit of 1 in 20 comes from Ville's inequality, and a test works out the exact chance over 2,000 rounds.
-- Reading and writing the history, with kills, full and failing disks, several sessions at once, and 200,000 rounds. Each saved round's numbers are checked as they're read.
+- The figures on the screen, which are compared with a player's own notes over generated sessions.
+- Reading and writing the history, with kills, power loss, full and failing disks, several sessions at once, and 200,000 rounds.
 - The curve, the keys and the rest of the screen.
+
+Nothing checks that your font has `◉`, or that the terminal keeps up with the flash (see NOTES.md).
