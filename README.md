@@ -39,10 +39,10 @@ These proofs stop at the cloud's list of dots. Drawing them, and noticing the wi
 **The record that's judged**
 - A game's record is the rounds that were read from the history at the start, and then this session's, each once.
 - Its rounds, hits and clear hits (those that aren't on a bound) are the counts for those rounds, at each level and in all. So are its points, and their mean to the nearest point.
-- The verdict and the curve are given that whole record, and the session's figures are given just this session's rounds.
+- The verdict and the curve are given that whole record, and not just this session's part.
 - If your belief is right, an honest range is a hit at least as often as its level says, and a clear hit at most as often. The verdict's test assumes that.
 
-These proofs stop at the figures that go in. Working out the verdict from them, and printing any of them, are only tested.
+These proofs stop at the figures that go in. Working out the verdict from them, and showing each in its right place, as with the session's mean, are only tested.
 
 **Saving**
 - A save is given all of this session's rounds, and they count as saved only if it succeeds. If the save of a new round fails, a warning is set.
