@@ -1,0 +1,88 @@
+#!/usr/bin/env python3
+"""Plays a round of the built program, $PROGRAM, on a terminal that stalls before the flash."""
+import fcntl
+import json
+import os
+import pty
+import select
+import struct
+import subprocess
+import termios
+import time
+
+DOT = "◉".encode()
+
+# This is longer than "Get ready" and the flash together.
+STALL_SECONDS = 2
+
+
+class Terminal:
+    def __init__(self, history, answers):
+        self.answers = answers
+        self.keyboard, self.device = pty.openpty()
+        fcntl.ioctl(self.device, termios.TIOCSWINSZ, struct.pack("4H", 24, 80, 0, 0))
+        command = [os.environ["PROGRAM"], "--history", history]
+        self.program = subprocess.Popen(
+            command, stdin=self.device, stdout=self.device, stderr=self.device
+        )
+
+    def press(self, keys, expected):
+        """Returns what's drawn until `expected` is."""
+        os.write(self.keyboard, keys)
+        output = b""
+        while expected not in output:
+            assert select.select([self.keyboard], [], [], 30)[0], (expected, output)
+            output += self.read()
+        return output
+
+    def read(self):
+        """Reads all that's waiting, and answers any request for the terminal's status."""
+        output = b""
+        while select.select([self.keyboard], [], [], 0.02)[0]:
+            output += os.read(self.keyboard, 65536)
+        if self.answers:
+            os.write(self.keyboard, b"\x1b[0n" * output.count(b"\x1b[5n"))
+        return output
+
+
+def output_is_stopped(terminal):
+    """The program's writes have to wait, as they do under Scroll Lock."""
+    termios.tcflow(terminal.device, termios.TCOOFF)
+    os.write(terminal.keyboard, b" ")
+    time.sleep(STALL_SECONDS)
+    termios.tcflow(terminal.device, termios.TCOON)
+
+
+def connection_is_frozen(terminal):
+    """The program's writes succeed, and then wait in a buffer."""
+    os.write(terminal.keyboard, b" ")
+    time.sleep(STALL_SECONDS)
+
+
+def check(stall, answers):
+    history = f"{stall.__name__}-{answers}.json"
+    terminal = Terminal(history, answers)
+    try:
+        terminal.press(b"", b"quit")
+        stall(terminal)
+        resumed = time.monotonic()
+        seen = terminal.press(b"", b"% sure").count(DOT)
+        seconds = time.monotonic() - resumed
+        terminal.press(b"\rq", b"\x1b[?1049l")  # It leaves the alternate screen.
+        assert terminal.program.wait(30) == 0
+    finally:
+        terminal.program.kill()
+        terminal.program.wait()
+
+    with open(history) as file:
+        [[played]] = json.load(file)["sessions"].values()
+    report = f"{history}: {seen} dots for {seconds:.2f} s, scored against {played['truth']}"
+    print(report)
+    return seen == played["truth"] and seconds >= 0.8
+
+
+assert all([
+    check(output_is_stopped, answers=False),
+    check(output_is_stopped, answers=True),
+    check(connection_is_frozen, answers=True),
+])
