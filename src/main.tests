@@ -1,6 +1,7 @@
 // These tests run the real main on a simulated machine, where waiting takes no time.
 import sockets { FakeSignals }
-import system { FakeDisk, FakeEnv, FakeLog, FakeStdin, FakeStdout }
+import system { FakeDisk, FakeEnv, FakeLog, FakeStdin, FakeStdout, Stdout }
+import tasks
 import unix { FakeTerminal }
 import extra/tui
 import server/scenarios {
@@ -261,8 +262,8 @@ test "Ctrl-Z at any moment of a round leaves its count as it was seen" with scen
     process.type_text(" ")
     ticks_before = each(0, 5, 6, 7, 13, 14)
     var counts = List<Int>()
-    for tick in 0..40 {
-      if tick == ticks_before { process.type_text("\x1a") }
+    for ticks in 0..40 {
+      if ticks == ticks_before { process.type_text("\x1a") }
       wait(100ms)
       seen = visible_dots(frame(process)).size
       if seen > 0 { counts.push(seen) }
@@ -316,6 +317,114 @@ test "a stop before the flash doesn't use up its time" with scenarios {
     press(process, "", "enter lock in")
     press(process, "\r", " {seen} dots.")
   })
+}
+
+// The terminal keeps up for `after` ticks, and then takes nothing for `lasting` ticks.
+data Stall { after: Ticks, lasting: Ticks }
+
+type Ticks = Int where 0 <= it <= 30
+type Stalls = List<Stall> where it.size <= 4
+
+const tick = 100ms
+
+// Says for each tick whether the terminal takes output. It ends with time for a whole round.
+fn timeline(stalls: Stalls) -> List<Bool> {
+  var is_flowing: List<Bool> = [true]
+  for stall in stalls {
+    is_flowing.grow_by(stall.after, true)
+    is_flowing.grow_by(stall.lasting, false)
+  }
+
+  is_flowing.grow_by(30, true)
+  is_flowing
+}
+
+// A player who goes by the screen alone, and knows nothing of what the program has sent.
+type Onlooker {
+  pane: tui.Pane = tui.Pane.new(80, 24, 0),
+  bytes_taken: Size = 0,
+  flash_counts: List<Int> = [],  // the dots that could be seen at each tick since the last answer
+  answers: Size = 0,
+}
+
+// Shows what's new in the program's output, and returns the terminal's replies to it.
+fn Onlooker.catch_up(edit self, output: [u8]) -> Text {
+  @pane.push(output[replace(edit @bytes_taken, output.size)..])
+}
+
+// Checks what's on the screen for this tick, and returns the key that it asks for.
+fn Onlooker.look(edit self) -> Text {
+  shown = @pane.frame(0)
+  text = shown.text()
+  if text.contains("◉") { @flash_counts.push(visible_dots(shown).size) }
+  if text.contains("lock in") {
+    expect tick * @flash_counts.size >= 800ms
+    return "\r"
+  }
+
+  if text.contains("Points:") and not @flash_counts.is_empty() {
+    expect @flash_counts.all(seen => text.contains(" {seen} dots."))
+    @flash_counts.clear()
+    @answers += 1
+  }
+
+  if text.contains("space flash") { " " } else { "" }
+}
+
+// Makes the program's writes wait while the terminal is stalled.
+type StalledOutput { began: MonotonicTime, is_flowing: List<Bool> }
+
+StalledOutput is Stdout {
+  forward write, flush
+
+  fn write_unbuffered(self, data: [u8], more_ms: Int) -> Stdout.write_unbuffered {
+    while @is_flowing.get((Clock.monotonic() - @began).ms() / tick.ms()) == false {
+      if tasks.sleep(10ms) is not :woke { return :canceled }
+    }
+
+    Stdout.write_unbuffered(data, more_ms)
+  }
+}
+
+// In a stall, either the program's writes wait, or they succeed and what it wrote waits on the way.
+// Nobody could notice the second on a terminal that never replies. Keys get through in any case.
+fn play_through(stalls: Stalls) {
+  (do_writes_wait, does_reply) = each((true, true), (true, false), (false, true))
+  is_flowing = timeline(stalls)
+  program_stalls = if do_writes_wait { is_flowing } else { [] }
+  scenarios.run(
+    () => with Stdout = StalledOutput { began: Clock.monotonic(), is_flowing: program_stalls } {
+      main()
+    },
+    autostart: false,
+    settings: ["HOME=/home/ann"],
+    () => {
+      process = start_command("", has_terminal: true)
+      var player = Onlooker {}
+      for flows in is_flowing {
+        wait(tick)
+        if flows or do_writes_wait {
+          replies = player.catch_up(process.terminal_output().bytes)
+          if does_reply { process.type_text(replies) }
+        }
+
+        process.type_text(player.look())
+      }
+
+      expect player.answers > 0
+    },
+  )
+}
+
+test "wherever in a round the terminal stalls, the count is of dots that I saw for a whole flash"
+    with scenarios {
+  play_through([Stall { after: each(0, 1, 2, 5, 6, 7, 8, 14, 15, 16), lasting: each(3, 10, 25) }])
+}
+
+test "however often the terminal stalls, each count is of dots that I saw for a whole flash" (
+  stalls: Stalls,
+) with scenarios {
+  play_through(stalls)
 }
 
 test "it says so if there's no terminal" with scenarios {
