@@ -3,17 +3,18 @@
 ## Open questions
 - **How unlikely must luck be?** The spec doesn't say. The player sees the verdict after every round, so the limit is on a whole lifetime of play: at most 1 well-calibrated player in 20 is ever called overconfident or underconfident.
 - **Should old rounds fade?** The spec says "my record", so the curve and the verdict cover every saved round. A player who has improved has to outweigh the old rounds, or begin another history file.
-- **Should a round count if the terminal stalls during its flash?** The flash is timed as it's sent. If the terminal takes no output meanwhile, as on a frozen connection, the dots may show for only an instant, and the question is still asked. For now the player can quit, which leaves that round unscored. Noticing a stall would mean asking the terminal to confirm each flash.
+- **Should a terminal that can't confirm a flash be refused?** For now it's allowed, and its flash is timed from when the dots were sent, so a frozen connection can cut that short. The same goes for a stall beyond whatever confirms it, such as between mosh's server and the player.
 
 ## Rules that must always hold
-1. The count I'm scored against is exactly the number of dots that I was shown, whatever the window's size, and even if I resize it.
+1. The count I'm scored against is exactly the number of dots that I was shown, whatever the window's size, and even if I resize it or the terminal stalls.
 2. I'm called overconfident or underconfident only when luck is an unlikely explanation, however often I look. Otherwise I'm told that it can't tell yet.
 3. My honest range earns the most points in the long run. An absurdly wide one can't win, and nor can a boastfully narrow one.
 4. Nothing gives the count away before I lock in my range, and I can't change the range afterward.
 5. Every round that I finish is in my history exactly once, or I'm told that it isn't saved. Nothing that's already there is lost.
 
 ## Other rules that a player would notice
-- "Get ready" shows for 0.6 s, and the dots for 0.8 s. The level is named only after they vanish.
+- "Get ready" shows for 0.6 s, and the dots for 0.8 s from when the terminal confirms that it has them, so a slow connection lengthens the flash. The level is named only after they vanish.
+- If I quit while the terminal is stalled, its late confirmation may appear at the shell's prompt, as `^[[0n`.
 - A cloud has 20 to 150 dots, and each doubling is equally likely. A small window gets fewer, down to 20 to 50 at 30 by 10. Rounds from every size of window go in the same record.
 - Each level comes up once in every five rounds of a session, in a shuffled order.
 - Every range starts at 40 to 70. Its bounds stay within 0 to 200, and one that runs into the other pushes it along.

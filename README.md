@@ -28,9 +28,10 @@ It needs a UTF-8 terminal of at least 30 by 10. From 80 by 24, everything fits o
 - Every dot of a cloud is inside the window, and no two are in the same place.
 - A cloud is flashed only at the window size that it was made for, and a resize that the game hears of during the flash calls the round off.
 - The question is about the cloud that was just flashed, and the answer is its number of dots.
+- A flash doesn't end until the game hears that its cloud has reached the terminal.
 - Only locking in ends a question or gives an answer. It adds exactly one round, with your range, and nothing changes that round or takes it back.
 
-These proofs stop at the cloud's list of dots. Drawing them, and noticing the window's size, are only tested.
+These proofs stop at the cloud's list of dots. Drawing them, and noticing the window's size and a cloud's arrival, are only tested.
 
 **The points**
 - A round's points are as given above.
@@ -57,6 +58,7 @@ These proofs stop at the history in memory. The file, and that a save is tried b
 
 ## What's only tested
 - That the dots can be seen: each is in its place, in the terminal's own colors, with nothing else on the screen. Tests count them on generated screens, and on emulated terminals with the built program.
+- That the dots show for a whole flash, even if the terminal stalls.
 - Noticing the window's size, also after Ctrl-Z or another stop, and if the terminal ceases to report it.
 - That the screen gives nothing away before you answer, in its text or its colors, whatever else you press.
 - The verdict. Its limit of 1 in 20 comes from Ville's inequality, and a test works out the exact chance over 2,000 rounds.
@@ -64,4 +66,4 @@ These proofs stop at the history in memory. The file, and that a save is tried b
 - Reading and writing the history, with kills, power loss, full and failing disks, several sessions at once, and 200,000 rounds.
 - The curve, the keys and the rest of the screen.
 
-Nothing checks that your font has `◉`, or that the terminal keeps up with the flash (see NOTES.md).
+Nothing checks that your font has `◉`. A terminal that can't confirm a flash is trusted to keep up with it (see NOTES.md).

@@ -5,10 +5,12 @@ import cli
 import io
 import screen_io { ScreenIo }
 import settings
+import tasks
 import terminal
 import uuid
 import extra/term_ui as ui
 import ./cloud { Window }
+import ./delivery { Delivery, TrackedScreen, Tracker }
 import ./game { Game }
 import ./history
 import ./record { Record }
@@ -83,12 +85,16 @@ fn reported_window() -> Window {
 
 // Takes over the terminal, runs the view until it ends, and then puts the terminal back.
 fn run_on_screen(edit state: State, path: Path) -> ui.Ending {
-  options = ui.Options { uses_mouse: false }
+  on_arrival = tasks.Notify.new()
+  options = ui.Options { uses_mouse: false, redraw_on: on_arrival }
   (ending, received) = terminal.full_screen(time_to_stop, screen => with ScreenIo = screen.io() {
-    ui.run(edit state, options, (edit draft, edit provider) => with ui.View = edit provider {
-      view.show(edit draft.app, reported_window())
-      draft.save_new_round(path)
-    })
+    with Delivery = Tracker.new(on_arrival), ScreenIo = TrackedScreen {} {
+      ui.run(edit state, options, (edit draft, edit provider) => with ui.View = edit provider {
+        has_cloud_arrived = Delivery.follow_flash(draft.app.game.phase is :flash(_))
+        view.show(edit draft.app, reported_window(), has_cloud_arrived)
+        draft.save_new_round(path)
+      })
+    }
   })
 
   // If a signal stopped the program, it exits by that signal once main has returned.

@@ -427,6 +427,29 @@ test "however often the terminal stalls, each count is of dots that I saw for a 
   play_through(stalls)
 }
 
+test "a reply that the shell took is asked for again" with scenarios {
+  with_machine(() => {
+    process = start()
+    var player = Onlooker {}
+    process.type_text(player.catch_up(process.terminal_output().bytes))
+    press(process, " ", "◉")
+    expect not player.catch_up(process.terminal_output().bytes).is_empty()
+    wait(3s)
+    expect screen(process).contains("◉")
+
+    if each(true, false) {
+      process.type_text("\x1a")
+    } else {
+      process.signal(:stop)
+      wait(1s)
+      process.signal(:cont)
+    }
+
+    expect becomes_true(5s, () => process.terminal_output().count("\x1b[5n") == 3)
+    press(process, player.catch_up(process.terminal_output().bytes), "enter lock in")
+  })
+}
+
 test "it says so if there's no terminal" with scenarios {
   with_machine(() => {
     result = run_command("")

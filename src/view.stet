@@ -53,14 +53,17 @@ pub data App { game: Game, page: Page = :round, warning: Text = "" }
 // `reported` is the size that the terminal gives at this moment. The library's own can be too
 // large, since it may run a timer before it hears of a resize, and it assumes 80 by 24 if there's
 // no size.
-pub fn show(edit app: App, reported: Window) {
+pub fn show(edit app: App, reported: Window, has_cloud_arrived: Bool) {
+  // No question is asked about a cloud that hasn't reached the terminal.
+  claim if not has_cloud_arrived { Game.end_flash never called }
+
   ui.with_size((columns, rows) => {
     app.game.resize(Window {
       columns: min(columns, reported.columns),
       rows: min(rows, reported.rows),
     })
 
-    handle_events(edit app)
+    handle_events(edit app, has_cloud_arrived)
     match app.game.phase {
       :get_ready => show_get_ready()
       :flash(cloud) => show_cloud(cloud)
@@ -72,11 +75,14 @@ pub fn show(edit app: App, reported: Window) {
 }
 
 // Space starts a round and Enter ends one, so holding down either can't play rounds unseen.
-fn handle_events(edit app: App) {
+fn handle_events(edit app: App, has_cloud_arrived: Bool) {
   if app.game.is_between_rounds() { handle_keys_between_rounds(edit app) }
   edit game = app.game
   if game.phase is :get_ready and ui.after("get ready", get_ready_time) { game.start_flash() }
-  if game.phase is :flash(_) and ui.after("flash", flash_time) { game.end_flash() }
+  if game.phase is :flash(_) and has_cloud_arrived and ui.after("flash", flash_time) {
+    game.end_flash()
+  }
+
   if game.phase is :guess(_) {
     for nudge in nudges {
       if ui.is_pressed(nudge.key) { game.nudge(nudge.low, nudge.high) }

@@ -15,7 +15,9 @@ fn Player.new(columns: Int, rows: Int, seed: u64 = 1, record: Record = Record.ne
 fn Player.frame(edit self) -> tui.Frame {
   edit app = @app
   window = @window
-  @session.render((edit provider) => with ui.View = edit provider { show(edit app, window) })
+  @session.render((edit provider) => with ui.View = edit provider {
+    show(edit app, window, has_cloud_arrived: true)
+  })
 }
 
 fn Player.screen(edit self) -> Text { @frame().text() }
