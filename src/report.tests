@@ -16,3 +16,35 @@ test "hits on a bound aren't put down to luck" {
   expect explanation(record_of(:thirty, 200, 180, 620))
     == "380 hits against 300.0 expected. That could be luck, or the 180 on a bound."
 }
+
+// Returns the chance that a calibrated player's hits are this far out, on the same side.
+fn chance_by_luck(level: Level, hits: Int, rounds: Int) -> F64 {
+  chance = F64(level.percent) / 100.0
+  is_high = 100 * hits > level.percent * rounds
+  var total = 0.0, log_exactly = F64(rounds) * (1.0 - chance).ln()
+  for count in 0..=rounds {
+    if count == hits or (count > hits) == is_high { total += log_exactly.exp() }
+    log_exactly += (F64(rounds - count) / F64(count + 1) * chance / (1.0 - chance)).ln()
+  }
+
+  total
+}
+
+// The verdict waits for odds of up to some thousands to one, as it allows for many looks.
+test "luck is given as the only reason just for figures that luck could give" (
+  level: Level,
+  clear_hits: u8,
+  on_bound: u8,
+  misses: u8,
+) {
+  hits = Int(clear_hits) + on_bound
+  words = explanation(record_of(level, clear_hits, on_bound, misses))
+  if words.ends_with("could be luck.") {
+    expect chance_by_luck(level, hits, hits + misses) > 0.00001
+  }
+
+  if words.contains("bound") {
+    expect on_bound > 0 and words.contains(" {on_bound} on a bound")
+    expect 100 * hits > level.percent * (hits + misses)
+  }
+}
