@@ -20,7 +20,7 @@
 - Every range starts at 40 to 70. Its bounds stay within 0 to 200, and one that runs into the other pushes it along.
 - Ctrl-Z pauses a round, and the rest of a flash is shown on return. If the window has another size by then, the round is called off.
 - A round that's left unanswered isn't scored or saved.
-- A count exactly on a bound is a hit, in the points and on the curve. But it's taken as a miss in the test for underconfidence, since whole numbers can force an honest range to hold more than its level.
+- A count exactly on a bound is a hit, in the points and on the curve. But it's taken as a miss in the test for underconfidence, since whole numbers can force an honest range to hold more than its level. So with more hits than expected, "Can't tell yet" says how many were on a bound.
 - The verdict weighs all levels together, and can go back to "Can't tell yet" as the record changes.
 - `v` works only while the window has the size that the cloud was made for.
 - Sessions can run at the same time. Each sees the others' rounds the next time that it starts.

@@ -64,9 +64,14 @@ fn explanation(record: Record) -> Text {
   if record.round_count() == 0 { return "Your curve appears as you play." }
   hits = record.hits().with_noun("hit", "hits")
   counts = "{hits} against {record.expected_hits().to_fixed(1)} expected."
+
+  // The verdict doesn't take these as a sign of underconfidence, however many there are.
+  on_bound = record.hits() - record.clear_hits()
   match verdict.of(record) {
     :overconfident => "{counts} That's unlikely to be luck, so try wider ranges."
     :underconfident => "{counts} That's unlikely to be luck, so try narrower ranges."
+    :cannot_tell if on_bound > 0 and F64(record.hits()) > record.expected_hits() =>
+      "{counts} That could be luck, or the {on_bound.with_commas()} on a bound."
     :cannot_tell => "{counts} That could be luck."
   }
 }
