@@ -57,6 +57,11 @@ pub fn show(edit app: App, reported: Window, has_cloud_arrived: Bool) {
   // No question is asked about a cloud that hasn't reached the terminal.
   claim if not has_cloud_arrived { Game.end_flash never called }
 
+  // Game's claims are about its methods, so they'd all hold if a key started a new game.
+  claim app.game.earlier == old app.game.earlier
+  claim app.game.rounds.size >= old app.game.rounds.size
+    and app.game.rounds[..old app.game.rounds.size] == old app.game.rounds
+
   ui.with_size((columns, rows) => {
     app.game.resize(Window {
       columns: min(columns, reported.columns),
