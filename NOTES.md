@@ -2,6 +2,8 @@
 
 ## Open questions
 - **How unlikely must luck be?** The spec doesn't say. The player sees the verdict after every round, so the limit is on a whole lifetime of play: at most 1 well-calibrated player in 20 is ever called overconfident or underconfident.
+- **Should the verdict judge each level, or find a very slight bias?** It weighs all levels together, so a player who hits 64% at every level gets "Can't tell yet" for good, though the curve is flat. So does one who's only 1.5 points out. The screen says "That could be luck" even when, after some 20,000 such rounds, it hardly could. Looking for either would make the other verdicts slower to come.
+- **Should small windows have a record of their own?** Rounds from every size of window go in the same record, but small clouds are easier. At 30 by 10, a player can average 119 points without looking at the dots, against -135 at 80 by 24.
 - **Should old rounds fade?** The spec says "my record", so the curve and the verdict cover every saved round. A player who has improved has to outweigh the old rounds, or begin another history file.
 - **Should a terminal that can't confirm a flash be refused?** For now it's allowed, and its flash is timed from when the dots were sent, so a frozen connection can cut that short. The same goes for a stall beyond whatever confirms it, such as between mosh's server and the player.
 
@@ -15,14 +17,16 @@
 ## Other rules that a player would notice
 - "Get ready" shows for 0.6 s, and the dots for 0.8 s from when the terminal confirms that it has them, so a slow connection lengthens the flash. The level is named only after they vanish.
 - If I quit while the terminal is stalled, its late confirmation may appear at the shell's prompt, as `^[[0n`.
-- A cloud has 20 to 150 dots, and each doubling is equally likely. A small window gets fewer, down to 20 to 50 at 30 by 10. Rounds from every size of window go in the same record.
+- A cloud has 20 to 150 dots, and each doubling is equally likely. A small window gets fewer, down to 20 to 50 at 30 by 10.
 - Each level comes up once in every five rounds of a session, in a shuffled order.
 - Every range starts at 40 to 70. Its bounds stay within 0 to 200, and one that runs into the other pushes it along.
 - Ctrl-Z pauses a round, and the rest of a flash is shown on return. If the window has another size by then, the round is called off.
 - A round that's left unanswered isn't scored or saved.
 - A count exactly on a bound is a hit, in the points and on the curve. But it's taken as a miss in the test for underconfidence, since whole numbers can force an honest range to hold more than its level. So with more hits than expected, "Can't tell yet" says how many were on a bound.
-- The verdict weighs all levels together, and can go back to "Can't tell yet" as the record changes.
+- The verdict can go back to "Can't tell yet" as the record changes.
 - `v` works only while the window has the size that the cloud was made for.
+- In the smallest window, the warning of a failed save takes the place of the round's points, and of the curve.
+- The usual history file can't be a link to another folder. Link its folder, or use `--history`.
 - Sessions can run at the same time. Each sees the others' rounds the next time that it starts.
 - If a save fails, the game says so and goes on, and tries again after the next round and at the end. It exits with 1 if rounds are still unsaved then.
 - It exits with 1, and changes nothing, if the history can't be understood or the terminal doesn't report its size at the start. One that ceases to later on is treated as too small.

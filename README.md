@@ -35,7 +35,7 @@ These proofs stop at the cloud's list of dots. Drawing them, and noticing the wi
 
 **The points**
 - A round's points are as given above.
-- Whatever you believe about the count, there's an honest range, and it has a higher expected score than any range that isn't honest. A range that covers the whole scale scores 0 at best.
+- Whatever you believe about the count, there's an honest range, and it has a higher expected score than any range that isn't honest. A range of 0 to 200 scores 0 at best.
 
 **The record that's judged**
 - A game's record is the rounds that were read from the history at the start, and then this session's, each once.
