@@ -64,8 +64,8 @@ def check(stall, answers):
     terminal = Terminal(history, answers)
     try:
         terminal.press(b"", b"quit")
+        resumed = time.monotonic() + STALL_SECONDS
         stall(terminal)
-        resumed = time.monotonic()
         seen = terminal.press(b"", b"% sure").count(DOT)
         seconds = time.monotonic() - resumed
         terminal.press(b"\rq", b"\x1b[?1049l")  # It leaves the alternate screen.
