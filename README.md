@@ -28,7 +28,7 @@ It needs a UTF-8 terminal of at least 30 by 10. From 80 by 24, everything fits o
 - Every dot of a cloud is inside the window, and no two are in the same place.
 - A cloud is flashed only at the window size that it was made for, and a resize that the game hears of during the flash calls the round off.
 - The question is about the cloud that was just flashed, and the answer is its number of dots.
-- A flash doesn't end until the game hears that its cloud has reached the terminal.
+- No question is asked until the game hears that its cloud has reached the terminal.
 - Only locking in ends a question or gives an answer. It adds exactly one round, with your range, and nothing changes that round or takes it back.
 
 These proofs stop at the cloud's list of dots. Drawing them, and noticing the window's size and a cloud's arrival, are only tested.
