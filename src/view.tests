@@ -1,3 +1,4 @@
+import ./samples { record_with_hits }
 import ./scoring { Level, Range }
 import ./sight { visible_dots }
 
@@ -245,6 +246,12 @@ test "the verdict is shown with its reason and the curve" {
   expect screen.contains(headline) and screen.contains(figures) and screen.contains("◆")
   expect screen.contains("{hits} hits against {(hits + misses) / 2}.0 expected.")
   expect ["could be luck", "wider", "narrower"].filter(words => screen.contains(words)) == [advice]
+}
+
+test "a flat curve isn't called luck" {
+  var player = Player.new(80, 24, record: record_with_hits([64, 64, 64, 64, 64]))
+  screen = player.screen()
+  expect screen.contains("Over- and underconfident") and not screen.contains("luck")
 }
 
 // The first is in the wide layout, and the others in the narrow one.
