@@ -1,3 +1,4 @@
+import ./samples { Changes, record_from, results_after }
 import ./scoring { Range, Round }
 
 fn record_of(level: Level, clear_hits: Size, on_bound: Size, misses: Size) -> Record {
@@ -46,5 +47,35 @@ test "luck is given as the only reason just for figures that luck could give" (
   if words.contains("bound") {
     expect on_bound > 0 and words.contains(" {on_bound} on a bound")
     expect 100 * hits > level.percent * (hits + misses)
+  }
+}
+
+// The panel as it's drawn below the round, in a window of 80 by 24.
+fn panel(record: Record) -> Text {
+  var session = ui.Session.new((80, 14))
+  session
+    .render((edit provider) => with ui.View = edit provider { show(record, Record.new()) })
+    .text()
+}
+
+// A count on a bound goes whichever way favors the player.
+test "a level that luck can't explain is in the headline, whatever the other levels do" (
+  changes: Changes,
+) {
+  by_level = results_after(changes)
+  shown = panel(record_from(by_level))
+  says_both = shown.contains("Over- and underconfident")
+  for at, results in by_level {
+    level = Level.all[at]
+    promised = level.percent * results.rounds()
+    if 100 * results.hits() < promised
+        and chance_by_luck(level, results.hits(), results.rounds()) < 0.00001 {
+      expect says_both or shown.contains("You're overconfident")
+    }
+
+    if 100 * results.clear_hits > promised
+        and chance_by_luck(level, results.clear_hits, results.rounds()) < 0.00001 {
+      expect says_both or shown.contains("You're underconfident")
+    }
   }
 }

@@ -5,6 +5,10 @@ import ./scoring { Count, Level, Range, Round }
 // How one level's rounds went.
 pub data Results { clear_hits: Size = 0, on_bound: Size = 0, misses: Size = 0 }
 
+pub fn Results.hits(self) -> Int { @clear_hits + @on_bound }
+
+pub fn Results.rounds(self) -> Int { @hits() + @misses }
+
 fn round_of(level: Level, truth: Count) -> Round {
   Round { level, range: Range { low: 40, high: 60 }, truth }
 }
@@ -24,4 +28,40 @@ pub fn record_from(by_level: [Results]) -> Record {
 // The hits are for 30, 50, 70, 80 and 90%.
 pub fn record_with_hits(hits: [Int], rounds_each: Int = 100) -> Record {
   record_from(hits.map(count => Results { clear_hits: count, misses: rounds_each - count }))
+}
+
+// Moving hits leaves the total as it was, so the errors that it makes cancel out.
+pub type Change =
+  | move_hits(from: Level, to: Level, count: u8)
+  | put_on_bound(Level, count: u8)
+  | add_hits(Level, count: u8)
+  | add_misses(Level, count: u8)
+
+pub type Changes = List<Change> where it.size <= 6
+
+// Starts from 100 perfectly calibrated rounds at each level.
+pub fn results_after(changes: Changes) -> List<Results> {
+  var by_level =
+    Level.all.map(level => Results { clear_hits: level.percent, misses: 100 - level.percent })
+
+  for change in changes {
+    match change {
+      :move_hits(from, to, count) => {
+        moved = min(Int(count), min(by_level[Int(from)].clear_hits, by_level[Int(to)].misses))
+        by_level[Int(from)].clear_hits -= moved
+        by_level[Int(from)].misses += moved
+        by_level[Int(to)].clear_hits += moved
+        by_level[Int(to)].misses -= moved
+      }
+      :put_on_bound(level, count) => {
+        moved = min(Int(count), by_level[Int(level)].clear_hits)
+        by_level[Int(level)].clear_hits -= moved
+        by_level[Int(level)].on_bound += moved
+      }
+      :add_hits(level, count) => by_level[Int(level)].clear_hits += count
+      :add_misses(level, count) => by_level[Int(level)].misses += count
+    }
+  }
+
+  by_level
 }
