@@ -2,17 +2,17 @@
 
 ## Open questions
 - **How unlikely must luck be?** The spec doesn't say. The player sees the verdict after every round, so the limit is on a whole lifetime of play: at most 1 well-calibrated player in 20 is ever called overconfident or underconfident.
-- **Should the verdict judge each level, or find a very slight bias?** It weighs all levels together, so a player who hits 64% at every level gets "Can't tell yet" for good, though the curve is flat. So does one who's only 1.5 points out. The screen says "That could be luck" even when, after some 20,000 such rounds, it hardly could. Looking for either would make the other verdicts slower to come.
 - **Should small windows have a record of their own?** Rounds from every size of window go in the same record, but small clouds are easier. At 30 by 10, a player can average 119 points without looking at the dots, against -135 at 80 by 24.
 - **Should old rounds fade?** The spec says "my record", so the curve and the verdict cover every saved round. A player who has improved has to outweigh the old rounds, or begin another history file.
 - **Should a terminal that can't confirm a flash be refused?** For now it's allowed, and its flash is timed from when the dots were sent, so a frozen connection can cut that short. The same goes for a stall beyond whatever confirms it, such as between mosh's server and the player.
 
 ## Rules that must always hold
 1. The count I'm scored against is exactly the number of dots that I was shown, whatever the window's size, and even if I resize it or the terminal stalls.
-2. I'm called overconfident or underconfident only when luck is an unlikely explanation, however often I look. Otherwise I'm told that it can't tell yet.
+2. I'm called overconfident or underconfident only when luck is an unlikely explanation. If I'm calibrated at every level, the chance that any headline or mark ever calls me so is at most 1 in 20, however often I look. If nothing is found, I'm told that it can't tell yet.
 3. My honest range earns the most points in the long run. An absurdly wide one can't win, and nor can a boastfully narrow one.
 4. Nothing gives the count away before I lock in my range, and I can't change the range afterward.
 5. Every round that I finish is in my history exactly once, or I'm told that it isn't saved. Nothing that's already there is lost.
+6. The headline, the marks and the advice agree with each other, and what's found doesn't depend on my window's size.
 
 ## Other rules that a player would notice
 - "Get ready" shows for 0.6 s, and the dots for 0.8 s from when the terminal confirms that it has them, so a slow connection lengthens the flash. The level is named only after they vanish.
@@ -23,7 +23,9 @@
 - Ctrl-Z pauses a round, and the rest of a flash is shown on return. If the window has another size by then, the round is called off.
 - A round that's left unanswered isn't scored or saved.
 - A count exactly on a bound is a hit, in the points and on the curve. But it's taken as a miss in the test for underconfidence, since whole numbers can force an honest range to hold more than its level. So with more hits than expected, "Can't tell yet" says how many were on a bound.
-- The verdict can go back to "Can't tell yet" as the record changes.
+- Of the 1 in 20, the whole record gets 1 in 50 each way, and each level 1 in 1,000 each way. So a level needs stronger evidence than the whole record does.
+- The total of hits is called unlikely only if the whole record is found to be off and no level points the other way. If one does, the advice names it, and the whole record's advice goes for "the rest". "That could be luck" appears only under "Can't tell yet".
+- Any finding can be withdrawn as the record changes.
 - `v` works only while the window has the size that the cloud was made for.
 - In the smallest window, the warning of a failed save takes the place of the round's points, and of the curve.
 - The usual history file can't be a link to another folder. Link its folder, or use `--history`.

@@ -2,27 +2,28 @@
 import extra/term_ui as ui
 import extra/tui { Style }
 import ./curve
+import ./findings { Advice, Findings }
 import ./record { Record }
 import ./scoring { Level }
-import ./verdict { Verdict }
 
 const muted = Style { dim: true }
 const figures_width = 32
 const min_curve_width = 36
 
 pub fn show(record: Record, session: Record) {
-  // The verdict and the curve are of the whole record, and not just of this session.
-  claim before verdict.of(judged) { judged.rounds == record.rounds }
+  // The findings and the curve are of the whole record, and not just of this session.
+  claim before Findings.of(judged) { judged.rounds == record.rounds }
   claim before curve.draw(_, drawn) { drawn.rounds == record.rounds }
 
+  found = Findings.of(record)
   ui.panel("Calibration", height: :fill, padding: (1, 0), () => ui.with_size((columns, rows) => {
     if columns >= min_curve_width + 2 + figures_width and rows >= 12 {
       ui.row(height: :fill, gap: 2, () => {
         show_curve(record)
-        ui.column(width: :fixed(figures_width), () => show_figures(record, session))
+        ui.column(width: :fixed(figures_width), () => show_figures(record, found, session))
       })
     } else {
-      show_verdict(record)
+      show_headline(found)
       show_curve(record)
       show_averages(record, session, columns)
     }
@@ -31,9 +32,9 @@ pub fn show(record: Record, session: Record) {
 
 fn show_curve(record: Record) { ui.canvas((edit frame) => curve.draw(edit frame, record)) }
 
-fn show_figures(record: Record, session: Record) {
-  show_verdict(record)
-  ui.text(explanation(record))
+fn show_figures(record: Record, found: Findings, session: Record) {
+  show_headline(found)
+  ui.text(explanation(record, found))
   ui.spacer()
   ui.label("said    hit   rounds", style: muted)
   for level in Level.all {
@@ -46,34 +47,64 @@ fn show_figures(record: Record, session: Record) {
   show_averages(record, session, figures_width)
 }
 
-table headline(verdict: Verdict) -> Str {
-  :overconfident  => "You're overconfident"
-  :underconfident => "You're underconfident"
-  :cannot_tell    => "Can't tell yet"
-}
-
-fn show_verdict(record: Record) {
-  found = verdict.of(record)
-  ui.label(headline(found), style: Style {
-    color: if found is :cannot_tell { :usual } else { :magenta },
+fn show_headline(found: Findings) {
+  headline = found.headline()
+  ui.label(headline.words, style: Style {
+    color: if headline is :cannot_tell { :usual } else { :magenta },
     bold: true,
   })
 }
 
-fn explanation(record: Record) -> Text {
+fn explanation(record: Record, found: Findings) -> Text {
   if record.round_count() == 0 { return "Your curve appears as you play." }
   hits = record.hits().with_noun("hit", "hits")
   counts = "{hits} against {record.expected_hits().to_fixed(1)} expected."
+  advice = found.advice()
+  if not advice.wider_at.is_empty() or not advice.narrower_at.is_empty() {
+    return "{counts} {advice_by_level(advice)}"
+  }
 
   // The verdict doesn't take these as a sign of underconfidence, however many there are.
   on_bound = record.hits() - record.clear_hits()
-  match verdict.of(record) {
+  match found.whole {
     :overconfident => "{counts} That's unlikely to be luck, so try wider ranges."
     :underconfident => "{counts} That's unlikely to be luck, so try narrower ranges."
     :cannot_tell if on_bound > 0 and F64(record.hits()) > record.expected_hits() =>
       "{counts} That could be luck, or the {on_bound.with_commas()} on a bound."
     :cannot_tell => "{counts} That could be luck."
   }
+}
+
+// Gives a sentence such as "Try wider ranges at 80% and 90%, and narrower at 30%."
+fn advice_by_level(advice: Advice) -> Text {
+  var parts = List<(Str, Text)>()
+  if not advice.wider_at.is_empty() { parts.push(("wider", list_of(advice.wider_at))) }
+  if not advice.narrower_at.is_empty() { parts.push(("narrower", list_of(advice.narrower_at))) }
+  match advice.elsewhere {
+    :overconfident => parts.push(("wider", "the rest"))
+    :underconfident => parts.push(("narrower", "the rest"))
+    :cannot_tell => {}
+  }
+
+  var sentence = ""
+  for at, (way, levels) in parts {
+    sentence.add(if at == 0 { "Try {way} ranges at {levels}" } else { ", and {way} at {levels}" })
+  }
+
+  sentence + "."
+}
+
+fn list_of(levels: [Level]) -> Text {
+  var list = ""
+  for at, level in levels {
+    if at > 0 {
+      list.add(if at == levels.size - 1 { " and " } else { ", " })
+    }
+
+    list.add("{level.percent}%")
+  }
+
+  list
 }
 
 // A word is left out if there's no room for it, so that no digit is.

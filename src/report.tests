@@ -1,4 +1,4 @@
-import ./samples { Changes, record_from, results_after }
+import ./samples { Changes, record_from, record_with_hits, results_after }
 import ./scoring { Range, Round }
 
 fn record_of(level: Level, clear_hits: Size, on_bound: Size, misses: Size) -> Record {
@@ -12,10 +12,28 @@ fn record_of(level: Level, clear_hits: Size, on_bound: Size, misses: Size) -> Re
   record
 }
 
+fn explain(record: Record) -> Text { explanation(record, Findings.of(record)) }
+
 // Narrow, honest ranges give such a record. Luck would, less than once in ten million.
 test "hits on a bound aren't put down to luck" {
-  expect explanation(record_of(:thirty, 200, 180, 620))
+  expect explain(record_of(:thirty, 200, 180, 620))
     == "380 hits against 300.0 expected. That could be luck, or the 180 on a bound."
+}
+
+test "the advice names the levels, unless the whole record speaks for them all" {
+  (hits, advice) = each(
+    ([38, 58, 76, 80, 68], "Try wider ranges at 90%."),
+    ([58, 44, 62, 72, 84], "Try narrower ranges at 30%."),
+    ([64, 64, 70, 58, 64], "Try wider ranges at 80% and 90%, and narrower at 30%."),
+    ([80, 90, 45, 50, 55], "Try wider ranges at 70%, 80% and 90%, and narrower at 30% and 50%."),
+    ([64, 20, 30, 40, 50], "Try narrower ranges at 30%, and wider at the rest."),
+    ([64, 80, 80, 90, 64], "Try wider ranges at 90%, and narrower at the rest."),
+    ([22, 42, 62, 72, 84], "That's unlikely to be luck, so try wider ranges."),
+    ([30, 50, 70, 80, 40], "That's unlikely to be luck, so try wider ranges."),
+    ([80, 50, 70, 80, 90], "That's unlikely to be luck, so try narrower ranges."),
+  )
+
+  expect explain(record_with_hits(hits)) == "{hits.sum()} hits against 320.0 expected. {advice}"
 }
 
 // Returns the chance that a calibrated player's hits are this far out, on the same side.
@@ -39,7 +57,7 @@ test "luck is given as the only reason just for figures that luck could give" (
   misses: u8,
 ) {
   hits = Int(clear_hits) + on_bound
-  words = explanation(record_of(level, clear_hits, on_bound, misses))
+  words = explain(record_of(level, clear_hits, on_bound, misses))
   if words.ends_with("could be luck.") {
     expect chance_by_luck(level, hits, hits + misses) > 0.00001
   }

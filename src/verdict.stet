@@ -1,4 +1,4 @@
-// Decides whether a record is too far from calibrated to be luck.
+// Decides whether a record, or one level of it, is too far from calibrated to be luck.
 //
 // The player sees the verdict after every round. An ordinary significance test, repeated like that,
 // would sooner or later accuse everyone. So this uses a likelihood ratio, which for a calibrated
@@ -9,8 +9,15 @@ import ./scoring { Level }
 
 pub type Verdict = overconfident | underconfident | cannot_tell
 
-// Each of the two verdicts is ever given wrongly to at most 1 player in 40.
-const evidence_needed = 40.0
+// Each of the two verdicts on the whole record is ever given wrongly to at most 1 player in 50, and
+// each of the two on a level to 1 in 1,000. The whole record gets most of the allowance, since it
+// has the most rounds to go by, and so is the first to show a player's usual bias.
+const evidence_for_whole = 50
+const evidence_for_level = 1000
+
+// Together, those chances come to no more than 1 in 20.
+claim 20 * (2 * evidence_for_level + 2 * Level.all.size * evidence_for_whole)
+  <= evidence_for_whole * evidence_for_level
 
 // The rival explanations: that the odds of a hit are off by one of these factors. The small ones
 // find a slight bias in a long record, and the large ones find a gross bias quickly.
@@ -19,19 +26,35 @@ const biases = [1.2, 1.5, 2.0, 3.0, 5.0, 10.0]
 // Counts are whole numbers, so an honest range holds a little more than its level with its bounds,
 // and a little less without them. A count on a bound is taken whichever way favors the player.
 pub fn of(record: Record) -> Verdict {
-  claim last judge(judged, hits, clear_hits) returned found
+  claim last judge(judged, levels, hits, clear_hits, needed) returned found
     and found == result
     and identical(judged, record)
+    and levels == Level.all
     and hits == record.rounds.count(round => holds(round))
     and clear_hits == record.rounds.count(round => holds_clearly(round))
+    and needed == evidence_for_whole
 
-  judge(record, record.hits(), record.clear_hits())
+  judge(record, Level.all, record.hits(), record.clear_hits(), evidence_for_whole)
 }
 
-fn judge(record: Record, hits: Int, clear_hits: Int) -> Verdict {
-  if evidence(bias => likelihood_ratio(record, hits, 1.0 / bias)) >= evidence_needed {
+pub fn of_level(record: Record, level: Level) -> Verdict {
+  claim last judge(judged, levels, hits, clear_hits, needed) returned found
+    and found == result
+    and identical(judged, record)
+    and levels == [level]
+    and hits == record.rounds.count(round => round.level == level and holds(round))
+    and clear_hits == record.rounds.count(round => round.level == level and holds_clearly(round))
+    and needed == evidence_for_level
+
+  tally = record.tally(level)
+  judge(record, [level], tally.hits, tally.clear_hits, evidence_for_level)
+}
+
+// The hits are those of the record's rounds at these levels.
+fn judge(record: Record, levels: [Level], hits: Int, clear_hits: Int, needed: Int) -> Verdict {
+  if evidence(bias => likelihood_ratio(record, levels, hits, 1.0 / bias)) >= F64(needed) {
     :overconfident
-  } else if evidence(bias => likelihood_ratio(record, clear_hits, bias)) >= evidence_needed {
+  } else if evidence(bias => likelihood_ratio(record, levels, clear_hits, bias)) >= F64(needed) {
     :underconfident
   } else {
     :cannot_tell
@@ -45,12 +68,12 @@ fn evidence(ratio_for: fn(F64) -> F64) -> F64 {
   total / F64(biases.size)
 }
 
-// Returns how many times likelier this many hits would be in the record's rounds, if the odds of a
-// hit were `factor` times what each level says. It's infinite if the ratio is too large for a
-// float.
-fn likelihood_ratio(record: Record, hits: Int, factor: F64) -> F64 {
+// Returns how many times likelier this many hits would be in the record's rounds at these levels,
+// if the odds of a hit were `factor` times what each level says. It's infinite if the ratio is too
+// large for a float.
+fn likelihood_ratio(record: Record, levels: [Level], hits: Int, factor: F64) -> F64 {
   var log_ratio = F64(hits) * factor.ln()
-  for level in Level.all {
+  for level in levels {
     chance = F64(level.percent) / 100.0
     log_ratio -= F64(record.tally(level).rounds) * (1.0 - chance + chance * factor).ln()
   }

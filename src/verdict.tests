@@ -4,12 +4,16 @@ fn round_of(level: Level, truth: Count) -> Round {
   Round { level, range: Range { low: 40, high: 60 }, truth }
 }
 
-fn verdict_for(level: Level, hits: Size = 0, on_bound: Size = 0, misses: Size = 0) -> Verdict {
+fn record_at(level: Level, hits: Size = 0, on_bound: Size = 0, misses: Size = 0) -> Record {
   var record = Record.new()
   for _ in 0..hits { record.add(round_of(level, 50)) }
   for _ in 0..on_bound { record.add(round_of(level, 60)) }
   for _ in 0..misses { record.add(round_of(level, 70)) }
-  of(record)
+  record
+}
+
+fn verdict_for(level: Level, hits: Size = 0, on_bound: Size = 0, misses: Size = 0) -> Verdict {
+  of(record_at(level, hits, on_bound, misses))
 }
 
 // The chances that a player has been given each verdict at some point.
@@ -17,7 +21,12 @@ data Chances { overconfident: F64 = 0.0, underconfident: F64 = 0.0 }
 
 // Works out those chances exactly, for a player who's asked these levels in turn, and whose chance
 // of a hit is `shift` above the level. It follows every number of hits until its first verdict.
-fn chances_of_verdicts(levels: [Level], rounds: Size, shift: F64) -> Chances {
+fn chances_of_verdicts(
+  levels: [Level],
+  rounds: Size,
+  shift: F64,
+  needed: Int = evidence_for_whole,
+) -> Chances {
   var chances = Chances {}, record = Record.new(), undecided_by_hits: List<F64> = [1.0]
   for played in 0..rounds {
     level = levels[played % levels.size]
@@ -32,7 +41,7 @@ fn chances_of_verdicts(levels: [Level], rounds: Size, shift: F64) -> Chances {
 
     for hits in 0..next.size {
       if next[hits] == 0.0 { continue }
-      match judge(record, hits, hits) {
+      match judge(record, levels, hits, hits, needed) {
         :overconfident => chances.overconfident += replace(edit next[hits], 0.0)
         :underconfident => chances.underconfident += replace(edit next[hits], 0.0)
         :cannot_tell => {}
@@ -50,6 +59,27 @@ test "a calibrated player who looks after each of 2,000 rounds is seldom accused
   levels: List<Level> = each(copy Level.all[..], [:thirty], [:ninety])
   chances = chances_of_verdicts(levels, 2000, 0.0)
   expect chances.overconfident <= 0.025 and chances.underconfident <= 0.025
+}
+
+// The sum counts a player twice if two findings accuse them, so the true chance is lower still.
+test "the six findings together accuse at most 1 calibrated player in 20, over 2,000 rounds" {
+  set_time_limit(120s)
+  var findings: List<Chances> = [chances_of_verdicts(Level.all, 2000, 0.0)]
+  for level in Level.all {
+    findings.push(chances_of_verdicts([level], 400, 0.0, evidence_for_level))
+  }
+
+  var total = 0.0
+  for chances in findings { total += chances.overconfident + chances.underconfident }
+  expect total <= 0.05
+}
+
+test "a player who's 25 points out at one level is nearly always told within 150 of its rounds" {
+  level = each(Level.all)
+  expect chances_of_verdicts([level], 150, -0.25, evidence_for_level).overconfident > 0.95
+  if level.percent <= 70 {
+    expect chances_of_verdicts([level], 150, 0.25, evidence_for_level).underconfident > 0.95
+  }
 }
 
 test "a player who's 25 points overconfident is nearly always told within 100 rounds" {
@@ -76,8 +106,8 @@ test "a lopsided record gets its verdict" {
   expect verdict_for(:ninety, hits: 10, misses: 10) is :overconfident
   expect verdict_for(:fifty, hits: 19, misses: 1) is :underconfident
 
-  // A calibrated player does this about one time in 400.
-  expect verdict_for(:thirty, hits: 5) is :underconfident
+  // A calibrated player does this about one time in 1,400.
+  expect verdict_for(:thirty, hits: 6) is :underconfident
 }
 
 test "a very long record is judged as well" {
@@ -89,6 +119,9 @@ test "a very long record is judged as well" {
 test "counts on a bound never count against the player" {
   expect verdict_for(each(Level.all), on_bound: 1000) is :cannot_tell
   expect verdict_for(:fifty, hits: 400, on_bound: 200, misses: 400) is :cannot_tell
+
+  level = each(Level.all)
+  expect of_level(record_at(level, on_bound: 1000), level) is :cannot_tell
 }
 
 test "a verdict is on the side that the record is on" (
@@ -98,9 +131,14 @@ test "a verdict is on the side that the record is on" (
   misses: u8,
 ) {
   promised = level.percent * (Int(hits) + on_bound + misses)
-  match verdict_for(level, hits, on_bound, misses) {
-    :overconfident => expect 100 * (Int(hits) + on_bound) < promised
-    :underconfident => expect 100 * Int(hits) > promised
-    :cannot_tell => {}
+  record = record_at(level, hits, on_bound, misses)
+  for found in [of(record), of_level(record, level)] {
+    match found {
+      :overconfident => expect 100 * (Int(hits) + on_bound) < promised
+      :underconfident => expect 100 * Int(hits) > promised
+      :cannot_tell => {}
+    }
   }
+
+  expect Level.all.all(other => other == level or of_level(record, other) is :cannot_tell)
 }
