@@ -25,6 +25,7 @@
 - A count exactly on a bound is a hit, in the points and on the curve. But it's taken as a miss in the test for underconfidence, since whole numbers can force an honest range to hold more than its level. So with more hits than expected, "Can't tell yet" says how many were on a bound.
 - Of the 1 in 20, the whole record gets 1 in 50 each way, and each level 1 in 1,000 each way. So a level needs stronger evidence than the whole record does.
 - The total of hits is called unlikely only if the whole record is found to be off and no level points the other way. If one does, the advice names it, and the whole record's advice goes for "the rest". "That could be luck" appears only under "Can't tell yet".
+- Where there's no room for the table, a row above the curve gives the marks, as in "over 80% 90%, under 30%", and there's no advice. In the shortest windows, the headline then moves into the panel's border.
 - Any finding can be withdrawn as the record changes.
 - `v` works only while the window has the size that the cloud was made for.
 - In the smallest window, the warning of a failed save takes the place of the round's points, and of the curve.

@@ -10,6 +10,9 @@ const marker_style = Style { color: :yellow, bold: true }
 // The columns to the left of the plot, for labels such as "100%┤".
 const margin = 5
 
+// The smallest plot has a row each for 0, 50 and 100%, and one for the levels.
+pub const min_rows = 4
+
 // A braille character is a grid of 2 by 4 pixels. These are their bits, by row and column.
 const pixel_bits: [[u32; 2]; 4] = [[0x01, 0x08], [0x02, 0x10], [0x04, 0x20], [0x40, 0x80]]
 const blank_braille: u32 = 0x2800
@@ -26,7 +29,7 @@ data Plot { columns: Int, rows: Int }
 // Draws nothing if the frame has no room for a plot.
 pub fn draw(edit frame: Frame, record: Record) {
   plot = Plot { columns: frame.columns - margin, rows: frame.rows - 1 }
-  if plot.columns < 10 or plot.rows < 3 { return }
+  if plot.columns < 10 or frame.rows < min_rows { return }
   plot.draw_axes(edit frame)
   draw_braille(
     edit frame,

@@ -34,6 +34,9 @@ pub fn Findings.levels_found(self, found: Verdict) -> List<Level> {
   Level.all.filter(level => @at(level) == found)
 }
 
+// A level is marked on the screen if it has a verdict of its own.
+pub fn Findings.has_marks(self) -> Bool { @by_level.any(found => found is not :cannot_tell) }
+
 fn Findings.has(self, found: Verdict) -> Bool { @whole == found or @by_level.has(found) }
 
 pub fn Findings.headline(self) -> Headline {

@@ -1,14 +1,19 @@
-// The panel that shows a record: its curve, its verdict and its points.
+// The panel that shows a record: its curve, its findings and its points.
 import extra/term_ui as ui
-import extra/tui { Style }
+import extra/tui { Run, Style }
 import ./curve
 import ./findings { Advice, Findings }
 import ./record { Record }
 import ./scoring { Level }
+import ./verdict { Verdict }
 
 const muted = Style { dim: true }
+const finding_style = Style { color: :magenta, bold: true }
 const figures_width = 32
 const min_curve_width = 36
+
+// The borders, and a row each for the headline, the marks and the means, around the smallest curve.
+const rows_with_marks = 5 + curve.min_rows
 
 pub fn show(record: Record, session: Record) {
   // The findings and the curve are of the whole record, and not just of this session.
@@ -16,18 +21,24 @@ pub fn show(record: Record, session: Record) {
   claim before curve.draw(_, drawn) { drawn.rounds == record.rounds }
 
   found = Findings.of(record)
-  ui.panel("Calibration", height: :fill, padding: (1, 0), () => ui.with_size((columns, rows) => {
-    if columns >= min_curve_width + 2 + figures_width and rows >= 12 {
-      ui.row(height: :fill, gap: 2, () => {
+  ui.with_size((_, panel_rows) => {
+    // In the shortest windows, the headline moves into the border to leave its row to the marks.
+    is_cramped = found.has_marks() and panel_rows < rows_with_marks
+    title = if is_cramped { found.headline().words } else { "Calibration" }
+    ui.panel(title, height: :fill, padding: (1, 0), () => ui.with_size((columns, rows) => {
+      if columns >= min_curve_width + 2 + figures_width and rows >= 12 {
+        ui.row(height: :fill, gap: 2, () => {
+          show_curve(record)
+          ui.column(width: :fixed(figures_width), () => show_figures(record, found, session))
+        })
+      } else {
+        if not is_cramped { show_headline(found) }
+        if found.has_marks() { show_marks(found, columns) }
         show_curve(record)
-        ui.column(width: :fixed(figures_width), () => show_figures(record, found, session))
-      })
-    } else {
-      show_headline(found)
-      show_curve(record)
-      show_averages(record, session, columns)
-    }
-  }))
+        show_averages(record, session, columns)
+      }
+    }))
+  })
 }
 
 fn show_curve(record: Record) { ui.canvas((edit frame) => curve.draw(edit frame, record)) }
@@ -40,7 +51,11 @@ fn show_figures(record: Record, found: Findings, session: Record) {
   for level in Level.all {
     tally = record.tally(level)
     hit = if tally.hit_rate() is some(rate) { "{(100.0 * rate).to_fixed(0)}%" } else { "-" }
-    ui.label(" {level.percent}%" + hit.pad_start(7) + "{tally.rounds}".pad_start(9))
+    figures = " {level.percent}%" + hit.pad_start(7) + "{tally.rounds}".pad_start(9)
+    ui.styled_text(
+      [Run { text: "{figures}  " }, Run { text: mark(found.at(level)), style: finding_style }],
+      wraps: false,
+    )
   }
 
   ui.spacer()
@@ -49,10 +64,29 @@ fn show_figures(record: Record, found: Findings, session: Record) {
 
 fn show_headline(found: Findings) {
   headline = found.headline()
-  ui.label(headline.words, style: Style {
-    color: if headline is :cannot_tell { :usual } else { :magenta },
-    bold: true,
-  })
+  ui.label(
+    headline.words,
+    style: if headline is :cannot_tell { Style { bold: true } } else { finding_style },
+  )
+}
+
+table mark(found: Verdict) -> Str {
+  :overconfident  => "over"
+  :underconfident => "under"
+  :cannot_tell    => ""
+}
+
+// Gives the table's marks in one row, such as "over 80% 90%, under 30%". Without the percent signs,
+// all five fit in the narrowest window.
+fn show_marks(found: Findings, columns: Int) {
+  var groups = List<Text>()
+  for way in [Verdict.overconfident, Verdict.underconfident] {
+    percents = found.levels_found(way).map(level => "{level.percent}%")
+    if not percents.is_empty() { groups.push("{mark(way)} {percents.join(" ")}") }
+  }
+
+  line = groups.join(", ")
+  ui.label(if line.size <= columns { line } else { line.replace("%", "") }, style: finding_style)
 }
 
 fn explanation(record: Record, found: Findings) -> Text {

@@ -1,4 +1,4 @@
-import ./samples { record_with_hits }
+import ./samples { Changes, Results, record_from, record_with_hits, results_after }
 import ./scoring { Level, Range }
 import ./sight { visible_dots }
 
@@ -248,10 +248,178 @@ test "the verdict is shown with its reason and the curve" {
   expect ["could be luck", "wider", "narrower"].filter(words => screen.contains(words)) == [advice]
 }
 
+const headlines: List<Text> = [
+  "You're overconfident",
+  "You're underconfident",
+  "Over- and underconfident",
+  "Can't tell yet",
+]
+
+// What the screen says was found. The levels are in percent.
+data Reading { headline: Text, over: List<Int> = [], under: List<Int> = [] }
+
+// Reads the marks from the table if there is one, and otherwise from the row above the curve.
+fn read_findings(screen: Str) -> Reading {
+  [headline] = headlines.filter(words => screen.contains(words))
+    else panic("there isn't one headline in {screen}")
+  var reading = Reading { headline }
+  for line in screen.lines() {
+    words = line.replace("│", " ").replace("%", "").replace(",", "").words().map(word => "{word}")
+    if words is ["over" | "under", ..] {
+      var way = ""
+      for word in words {
+        if word.to_int() is some(percent) { reading.note(way, percent) } else { way = word }
+      }
+    } else if words.last() is some(way) and (way == "over" or way == "under") {
+      reading.note(way, words[words.size - 4].to_int() else panic("{line} has no level"))
+    }
+  }
+
+  reading
+}
+
+fn Reading.note(edit self, way: Str, percent: Int) {
+  match way {
+    "over" => @over.push(percent)
+    "under" => @under.push(percent)
+    else => panic("{way} isn't a mark")
+  }
+}
+
+// Joins up the rows between the headline and the table, in a window of 80 columns.
+fn read_explanation(screen: Str) -> Text {
+  beside_curve = screen.lines()
+    .map(line => line.char_list())
+    .filter(chars => chars.size == 80)
+    .map(chars => chars[46..78].map(char => "{char}").join("").trim().text())
+  first = beside_curve.find_where(row => headlines.has(row)) else panic("there's no headline")
+  end = beside_curve.find_where(row => row.starts_with("said ")) else panic("there's no table")
+  beside_curve[first + 1..end].join(" ").trim()
+}
+
+fn first_screen(record: Record) -> Text {
+  var player = Player.new(80, 24, record: record)
+  player.screen()
+}
+
 test "a flat curve isn't called luck" {
-  var player = Player.new(80, 24, record: record_with_hits([64, 64, 64, 64, 64]))
-  screen = player.screen()
-  expect screen.contains("Over- and underconfident") and not screen.contains("luck")
+  screen = first_screen(record_with_hits([64, 64, 64, 64, 64]))
+  expect read_findings(screen)
+    == Reading { headline: "Over- and underconfident", over: [90], under: [30] }
+  expect not screen.contains("luck")
+}
+
+test "one level can be off while the total is as expected" {
+  (hits, reading, advice) = each(
+    (
+      [38, 58, 76, 80, 68],
+      Reading { headline: "You're overconfident", over: [90] },
+      "Try wider ranges at 90%.",
+    ),
+    (
+      [58, 44, 62, 72, 84],
+      Reading { headline: "You're underconfident", under: [30] },
+      "Try narrower ranges at 30%.",
+    ),
+  )
+
+  screen = first_screen(record_with_hits(hits))
+  expect read_findings(screen) == reading
+  expect read_explanation(screen) == "320 hits against 320.0 expected. {advice}"
+}
+
+test "hits on a bound don't get a level marked" {
+  others = [44, 62, 72, 84].map(hits => Results { clear_hits: hits, misses: 100 - hits })
+  screen =
+    first_screen(record_from([Results { clear_hits: 30, on_bound: 28, misses: 42 }] + others))
+  expect read_findings(screen) == Reading { headline: "Can't tell yet" }
+  expect screen.contains(" 30%    58%      100")
+}
+
+test "the whole record can be off while no level is marked" {
+  screen = first_screen(record_with_hits([22, 42, 62, 72, 84]))
+  expect read_findings(screen) == Reading { headline: "You're overconfident" }
+  expect read_explanation(screen)
+    == "282 hits against 320.0 expected. That's unlikely to be luck, so try wider ranges."
+}
+
+test "a flat curve of a few rounds could be luck" {
+  screen = first_screen(record_with_hits([3, 3, 3, 3, 3], rounds_each: 5))
+  expect read_findings(screen) == Reading { headline: "Can't tell yet" }
+}
+
+test "a level can point against the whole record, and the smallest window shows all five marks" {
+  record = record_with_hits([64, 20, 30, 40, 50])
+  reading = Reading { headline: "Over- and underconfident", over: [50, 70, 80, 90], under: [30] }
+  screen = first_screen(record)
+  expect read_findings(screen) == reading
+  expect read_explanation(screen)
+    == "204 hits against 320.0 expected. Try narrower ranges at 30%, and wider at the rest."
+
+  var player = Player.new(30, 10, record: record)
+  expect read_findings(player.press("c")) == reading
+
+  // There's a row less after a round, since the keys take two.
+  _ = player.watch()
+  curve = player.press("\rc")
+  expect read_findings(curve) == reading and curve.contains("◆") and curve.contains(", session ")
+}
+
+test "the longest advice fits, even after 200,000 rounds" {
+  (hits, advice) = each(
+    (
+      [30_000, 30_000, 22_000, 23_000, 23_000],
+      "Try wider ranges at 70%, 80% and 90%, and narrower at 30% and 50%.",
+    ),
+    (
+      [15_000, 23_000, 31_000, 35_000, 2000],
+      "Try narrower ranges at 30%, 50%, 70% and 80%, and wider at the rest.",
+    ),
+  )
+
+  screen = first_screen(record_with_hits(hits, rounds_each: 40_000))
+  expect read_explanation(screen).ends_with(advice) and screen.contains("Mean points")
+}
+
+test "the headline, the marks and the advice agree" (changes: Changes) {
+  screen = first_screen(record_from(results_after(changes)))
+  reading = read_findings(screen)
+  words = read_explanation(screen)
+  says_both = reading.headline == "Over- and underconfident"
+  expect words.contains("wider") == (says_both or reading.headline == "You're overconfident")
+  expect words.contains("narrower") == (says_both or reading.headline == "You're underconfident")
+  expect words.contains("could be luck") == (reading.headline == "Can't tell yet")
+  expect words.ends_with(".")
+
+  // A marked level is named for its own way, unless that way's advice is for all that aren't named.
+  for (way, other_way, marked) in [
+    ("wider", "narrower", reading.over),
+    ("narrower", "wider", reading.under),
+  ] {
+    clause = words.cut_text(way).1?.cut_text(other_way).0 else ""
+    named = Level.all.map(level => level.percent).filter(percent => clause.contains("{percent}%"))
+    expect named == marked or clause == " ranges." or clause == " at the rest."
+  }
+}
+
+test "every window shows the same findings" (
+  changes: Changes,
+  columns: u8,
+  rows: u8,
+  has_played: Bool,
+  has_warning: Bool,
+) {
+  var player =
+    Player.new(columns / 2 + 30, rows / 8 + 10, record: record_from(results_after(changes)))
+  if has_played {
+    _ = player.watch()
+    _ = player.press("\r")
+  }
+
+  if has_warning { player.app.warning = "Not saved" }
+  curve = player.press("c")
+  expect read_findings(curve) == read_findings(first_screen(player.app.game.record))
+  expect not curve.contains("…") and (has_warning or curve.contains("◆"))
 }
 
 // The first is in the wide layout, and the others in the narrow one.
