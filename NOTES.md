@@ -22,7 +22,7 @@
 - Every range starts at 40 to 70. Its bounds stay within 0 to 200, and one that runs into the other pushes it along.
 - Ctrl-Z pauses a round, and the rest of a flash is shown on return. If the window has another size by then, the round is called off.
 - A round that's left unanswered isn't scored or saved.
-- A count exactly on a bound is a hit, in the points and on the curve. But it's taken as a miss in the test for underconfidence, since whole numbers can force an honest range to hold more than its level. So with more hits than expected, "Can't tell yet" says how many were on a bound.
+- A count exactly on a bound is a hit, in the points and on the curve. But it's taken as a miss in the test for underconfidence, since whole numbers can force an honest range to hold more than its level. So with more hits than expected, or a level that only those hits keep from being marked, "Can't tell yet" says how many were on a bound.
 - Of the 1 in 20, the whole record gets 1 in 50 each way, and each level 1 in 1,000 each way. So a level needs stronger evidence than the whole record does.
 - The total of hits is called unlikely only if the whole record is found to be off and no level points the other way. If one does, the advice names it, and the whole record's advice goes for "the rest". "That could be luck" appears only under "Can't tell yet".
 - Where there's no room for the table, a row above the curve gives the marks, as in "over 80% 90%, under 30%", and there's no advice. In the shortest windows, the headline then moves into the panel's border.

@@ -100,10 +100,12 @@ fn explanation(record: Record, found: Findings) -> Text {
 
   // The verdict doesn't take these as a sign of underconfidence, however many there are.
   on_bound = record.hits() - record.clear_hits()
+  has_surplus = F64(record.hits()) > record.expected_hits()
+    or Level.all.any(level => verdict.is_spared_by_bounds(record, level))
   match found.whole {
     :overconfident => "{counts} That's unlikely to be luck, so try wider ranges."
     :underconfident => "{counts} That's unlikely to be luck, so try narrower ranges."
-    :cannot_tell if on_bound > 0 and F64(record.hits()) > record.expected_hits() =>
+    :cannot_tell if on_bound > 0 and has_surplus =>
       "{counts} That could be luck, or the {on_bound.with_commas()} on a bound."
     :cannot_tell => "{counts} That could be luck."
   }

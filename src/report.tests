@@ -97,3 +97,12 @@ test "a level that luck can't explain is in the headline, whatever the other lev
     }
   }
 }
+
+test "luck is given as the only reason just where it could explain every level" (changes: Changes) {
+  by_level = results_after(changes)
+  if explain(record_from(by_level)).ends_with("could be luck.") {
+    for at, results in by_level {
+      expect chance_by_luck(Level.all[at], results.hits(), results.rounds()) > 0.00001
+    }
+  }
+}

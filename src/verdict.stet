@@ -50,6 +50,13 @@ pub fn of_level(record: Record, level: Level) -> Verdict {
   judge(record, [level], tally.hits, tally.clear_hits, evidence_for_level)
 }
 
+// Says whether the level would be found underconfident if its hits on a bound were clear hits.
+pub fn is_spared_by_bounds(record: Record, level: Level) -> Bool {
+  hits = record.tally(level).hits
+  of_level(record, level) is :cannot_tell
+    and judge(record, [level], hits, hits, evidence_for_level) is :underconfident
+}
+
 // The hits are those of the record's rounds at these levels.
 fn judge(record: Record, levels: [Level], hits: Int, clear_hits: Int, needed: Int) -> Verdict {
   if evidence(bias => likelihood_ratio(record, levels, hits, 1.0 / bias)) >= F64(needed) {

@@ -334,6 +334,7 @@ test "hits on a bound don't get a level marked" {
     first_screen(record_from([Results { clear_hits: 30, on_bound: 28, misses: 42 }] + others))
   expect read_findings(screen) == Reading { headline: "Can't tell yet" }
   expect screen.contains(" 30%    58%      100")
+  expect read_explanation(screen).ends_with("That could be luck, or the 28 on a bound.")
 }
 
 test "the whole record can be off while no level is marked" {
