@@ -181,6 +181,21 @@ test "each key moves its bound" {
   expect player.press(keys).contains("sure: {expected} dots")
 }
 
+test "no line of a round is cut off in a small window" {
+  (columns, rows) = each((30, 10), (40, 12), (60, 20))
+  var player = Player.new(columns, rows)
+  expect not player.screen().contains("…")
+
+  seen = player.watch()
+  question = player.press("hhhh")
+  expect not question.contains("…") and question.contains("30 to 30")
+  expect ["a s d f", "h j k l", "← →", "↑ ↓"].all(keys => question.contains(keys))
+
+  answer = player.press("\r")
+  expect not answer.contains("…") and answer.contains("{seen} dots.")
+  expect number_after(answer.replace("│", " "), "Points: ") == 200 - 20 * (seen - 30).abs()
+}
+
 test "the answer says how the range did" {
   var player = Player.new(80, 24)
   seen = player.watch()
