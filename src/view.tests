@@ -196,6 +196,71 @@ test "no line of a round is cut off in a small window" {
   expect number_after(answer.replace("│", " "), "Points: ") == 200 - 20 * (seen - 30).abs()
 }
 
+// The library ends whatever it cuts in an ellipsis, but a row with no room at all just vanishes. So
+// this also looks for what must be there, each phrase on one row.
+fn expect_whole(screen: Str, phrases: [Str]) {
+  expect not screen.contains("…")
+  for phrase in phrases { expect screen.contains(phrase) }
+}
+
+// A failed save's warning stays through the next question.
+fn expect_whole_round(columns: Int, rows: Int, seed: u64, keys: Str, warning: Str) {
+  var player = Player.new(columns, rows, seed)
+  expect_whole(player.screen(), ["How often", "sure?", "space flash", "c curve", "q quit"])
+
+  seen = player.watch()
+  player.app.warning = warning
+  question = player.press(keys)
+  expect_whole(question, ["% sure: ", " dots", "enter lock in", "q quit"])
+  expect_whole(question, ["a s d f low  -10 -1 +1 +10", "h j k l high -10 -1 +1 +10"])
+  expect_whole(question, ["← → slide", "↑ ↓ widen, narrow"])
+
+  answer = player.press("\r")
+  round = player.app.game.rounds[0]
+  expect_whole(answer, ["{seen} dots.", "% sure of {round.range.low} to {round.range.high}"])
+  expect_whole(answer, [
+    "Points: {round.points()}",
+    "space flash",
+    "c curve",
+    "v view dots",
+    "q quit",
+  ])
+  for screen in [question, answer] {
+    expect screen.contains("Not saved") == not warning.is_empty()
+    expect screen.contains("┬") or not warning.is_empty()
+  }
+}
+
+const long_warning =
+  `Not saved: "/home/annabel/.local/share/dots/history.json": no space left on the disk`
+
+// Nothing changes in larger windows. A range of 190 to 200 gives the longest numbers.
+test "every size of window shows whole phrases" {
+  set_time_limit(120s)
+  for columns in 30..=80 {
+    for rows in [10, 11, 12, 13, 14, 15, 19, 20] {
+      expect_whole_round(columns, rows, u64(columns), "f".repeat(16) + "a", "")
+    }
+  }
+}
+
+test "any round is shown in whole phrases, with or without a warning" (
+  columns: u8,
+  rows: u8,
+  seed: u64,
+  presses: List<u8>,
+  has_warning: Bool,
+) {
+  keys = presses.first_items(30).map(key => "{Char("asdfhjkl"[key % 8])}").join("")
+  expect_whole_round(
+    columns / 4 + 30,
+    rows / 16 + 10,
+    seed,
+    keys,
+    if has_warning { long_warning } else { "" },
+  )
+}
+
 test "the answer says how the range did" {
   var player = Player.new(80, 24)
   seen = player.watch()
