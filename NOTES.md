@@ -28,7 +28,8 @@
 - Where there's no room for the table, a row above the curve gives the marks, as in "over 80% 90%, under 30%", and there's no advice. In the shortest windows, the headline then moves into the panel's border.
 - Any finding can be withdrawn as the record changes.
 - `v` works only while the window has the size that the cloud was made for.
-- In the smallest window, the warning of a failed save takes the place of the round's points, and of the curve.
+- At every size from 30 by 10, the welcome, the question and the answer show whole phrases, and the question shows every key that moves my range. Where room is short, they leave out the welcome's sentences on points, what a hit would score, and how the points add up.
+- A failed save's warning leaves out the file, and then the reason, if its row is too short. In the smallest windows, it takes the place of the number line, and of the curve.
 - The usual history file can't be a link to another folder. Link its folder, or use `--history`.
 - Sessions can run at the same time. Each sees the others' rounds the next time that it starts.
 - If a save fails, the game says so and goes on, and tries again after the next round and at the end. It exits with 1 if rounds are still unsaved then.

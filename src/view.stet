@@ -8,6 +8,7 @@ import ./record { Record }
 import ./report
 import ./ruler
 import ./scoring { Round }
+import ./wording
 
 const get_ready_time = 600ms
 const flash_time = 800ms
@@ -42,6 +43,14 @@ const nudges = [
 const round_rows = 9
 const tall_rows = 20
 
+// The question has room for the arrows' help beside the letters' from this width.
+const wide_keys_columns = 48
+
+// After an answer, the list of keys needs this width to fit in one row. Otherwise it's wrapped at
+// the second width, which is between two phrases.
+const answer_keys_columns = 41
+const answer_keys_wrap = 20
+
 // What the player has chosen to look at between rounds.
 pub type Page = round | curve | dots
 
@@ -72,8 +81,7 @@ pub fn show(edit app: App, reported: Window, has_cloud_arrived: Bool) {
     match app.game.phase {
       :get_ready => show_get_ready()
       :flash(cloud) => show_cloud(cloud)
-      :answer(_, cloud) if app.page is :dots and cloud.window == app.game.window =>
-        show_cloud(cloud)
+      :answer(_, cloud) if app.page is :dots and app.can_view_dots() => show_cloud(cloud)
       else => show_game(app)
     }
   })
@@ -109,13 +117,13 @@ fn handle_keys_between_rounds(edit app: App) {
     app.toggle(:curve)
   }
 
-  if app.game.phase is :answer(_, cloud)
-      and cloud.window == app.game.window
-      and ui.is_pressed(:char('v'), help: "view dots") {
-    app.toggle(:dots)
-  }
+  if app.can_view_dots() and ui.is_pressed(:char('v'), help: "view dots") { app.toggle(:dots) }
 
   if ui.is_pressed(:escape) { app.page = :round }
+}
+
+fn App.can_view_dots(self) -> Bool {
+  @game.phase is :answer(_, cloud) and cloud.window == @game.window
 }
 
 fn App.toggle(edit self, page: Page) {
@@ -149,16 +157,31 @@ fn show_game(app: App) {
   }
 
   if app.page is :curve or has_room_for_both { report.show(game.record, Record.of(game.rounds)) }
-  if not app.warning.is_empty() { ui.label(app.warning, style: ui.theme().error) }
-  ui.key_help()
+  if not app.warning.is_empty() { show_warning(app.warning) }
+  must_wrap = app.can_view_dots() and game.window.columns < answer_keys_columns
+  ui.column(width: if must_wrap { :fixed(answer_keys_wrap) } else { :auto }, () => ui.key_help())
+}
+
+// A warning reads "Not saved: FILE: REASON". The file is the first to be left out.
+fn show_warning(warning: Str) {
+  summary = warning.cut(':').0
+  without_file = if warning.cut_last(':').1 is some(reason) {
+    "{summary}:{reason}"
+  } else {
+    summary
+  }
+
+  wordings: List<Text> = [warning, without_file, summary]
+  style = ui.theme().error
+  wording.show_longest(wordings.map(text => [Run { text, style }]), height: :fixed(1))
 }
 
 fn show_round(game: Game, height: ui.Length) {
   padding = if game.window.columns > patterns.min_columns + 1 { 1 } else { 0 }
   ui.panel(title(game), height: height, padding: (padding, 0), () => match game.phase {
     :welcome => show_welcome()
-    :guess(question) => show_question(question)
-    :answer(round, _) => show_answer(round)
+    :guess(question) => ui.with_size((columns, rows) => show_question(question, columns, rows))
+    :answer(round, _) => ui.with_size((_, rows) => show_answer(round, rows))
     :too_small => ui.text(
       "Too small for a cloud. Make the window at least {patterns.min_columns} by {patterns.min_rows}."
     )
@@ -176,17 +199,21 @@ fn title(game: Game) -> Text {
 }
 
 fn show_welcome() {
-  ui.text("How often are you right when you're 90% sure?", style: accent)
-  ui.text(
-    "A cloud of dots flashes by. Give a range for their number, just wide enough that you're as sure as you're asked to be."
-  )
-  ui.label("")
-  ui.text(
-    "A round is worth {scoring.perfect_points} points, less a charge for your range's width and for how far you miss. An honest range earns the most in the long run."
-  )
+  heading = Run { text: "How often are you right when you're 90% sure?\n", style: accent }
+  task = "A cloud of dots flashes by. Give a range for their number, just wide enough that you're as sure as you're asked to be."
+  prices = "A round is worth {scoring.perfect_points} points, less a charge for your range's width and for how far you miss."
+  honesty = "An honest range earns the most in the long run."
+  wordings: List<Text> = [
+    "{task}\n\n{prices} {honesty}",
+    "{task} {prices} {honesty}",
+    "{task} {honesty}",
+    task,
+  ]
+  wording.show_longest(wordings.map(text => [heading, Run { text }]))
 }
 
-fn show_question(question: Question) {
+// Here and in the answer, the number line makes way if a warning has left too few rows.
+fn show_question(question: Question, columns: Int, rows: Int) {
   range = question.range
   ui.styled_text([
     Run { text: "Be " },
@@ -196,30 +223,38 @@ fn show_question(question: Question) {
     Run { text: " dots" },
   ])
 
-  ui.canvas(height: :fixed(ruler.rows), (edit frame) => ruler.draw(edit frame, range, accent))
-  show_keys("a s d f", "low  -10 -1 +1 +10", "← →", "slide")
-  show_keys("h j k l", "high -10 -1 +1 +10", "↑ ↓", "widen, narrow")
+  keys = key_rows(columns)
+  if rows >= 1 + ruler.rows + keys.size {
+    ui.canvas(height: :fixed(ruler.rows), (edit frame) => ruler.draw(edit frame, range, accent))
+  }
+
+  for row in keys { ui.styled_text(row, wraps: false) }
 
   if_hit = Round { level: question.level, range, truth: range.low }.points()
-  ui.label(
+  wordings: List<Text> = [
     "A hit scores {if_hit}, and a miss {scoring.miss_price} less for each dot that it's out.",
-    style: muted,
-  )
+    "A hit scores {if_hit}.",
+    "",
+  ]
+
+  wording.show_longest(wordings.map(text => [Run { text, style: muted }]))
 }
 
-fn show_keys(letters: Str, letters_help: Str, arrows: Str, arrows_help: Str) {
-  ui.styled_text(
-    [
-      Run { text: letters, style: strong },
-      Run { text: " {letters_help}     " },
-      Run { text: arrows, style: strong },
-      Run { text: " {arrows_help}" },
-    ],
-    wraps: false,
-  )
+fn key_rows(columns: Int) -> List<List<Run>> {
+  low = explain_keys("a s d f", "low  -10 -1 +1 +10")
+  high = explain_keys("h j k l", "high -10 -1 +1 +10")
+  slide = explain_keys("← →", "slide")
+  widen = explain_keys("↑ ↓", "widen, narrow")
+  if columns < wide_keys_columns { return [low, high, slide + [Run { text: "  " }] + widen] }
+  gap = [Run { text: "     " }]
+  [low + gap + slide, high + gap + widen]
 }
 
-fn show_answer(round: Round) {
+fn explain_keys(keys: Str, help: Str) -> List<Run> {
+  [Run { text: keys, style: strong }, Run { text: " {help}" }]
+}
+
+fn show_answer(round: Round, rows: Int) {
   range = round.range
   style = Style { color: if round.is_hit() { :green } else { :red }, bold: true }
   outcome = if round.is_hit() { "Hit!" } else { "Missed by {round.miss_distance()}." }
@@ -228,17 +263,19 @@ fn show_answer(round: Round) {
     Run { text: outcome, style },
   ])
 
-  ui.canvas(height: :fixed(ruler.rows), (edit frame) => {
-    ruler.draw(edit frame, range, style, round.truth)
-  })
+  if rows >= ruler.rows + 3 {
+    ui.canvas(height: :fixed(ruler.rows), (edit frame) => {
+      ruler.draw(edit frame, range, style, round.truth)
+    })
+  }
 
   ui.label("{round.level.percent}% sure of {range.low} to {range.high}")
   miss = if round.is_hit() { "" } else { " - {round.miss_cost()} for the miss" }
-  ui.styled_text([
-    Run { text: "Points: {round.points()}", style: strong },
-    Run {
-      text: " = {scoring.perfect_points} - {round.width_cost()} for width{miss}",
-      style: muted,
-    },
-  ])
+  points = Run { text: "Points: {round.points()}", style: strong }
+  working = Run {
+    text: " = {scoring.perfect_points} - {round.width_cost()} for width{miss}",
+    style: muted,
+  }
+
+  wording.show_longest([[points, working], [points]])
 }

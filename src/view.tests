@@ -637,6 +637,14 @@ test "a failed save is shown with the answer and with the curve, in any window" 
   }))
 }
 
+test "a warning keeps its reason where there's no room for the file" {
+  (columns, expected) =
+    each((100, long_warning), (60, "Not saved: no space left on the disk"), (30, "Not saved"))
+  var player = Player.new(columns, 24)
+  player.app.warning = long_warning
+  expect player.screen().lines().has(expected)
+}
+
 test "v shows the same dots again, but only after the answer and in the same window" {
   var player = Player.new(80, 24)
   _ = player.press(" ")
