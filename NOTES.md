@@ -1,10 +1,7 @@
 # Notes
 
 ## Open questions
-- **How unlikely must luck be?** The spec doesn't say. The player sees the verdict after every round, so the limit is on a whole lifetime of play: at most 1 well-calibrated player in 20 is ever called overconfident or underconfident.
-- **Should small windows have a record of their own?** Rounds from every size of window go in the same record, but small clouds are easier. At 30 by 10, a player can average 119 points without looking at the dots, against -135 at 80 by 24.
-- **Should old rounds fade?** The spec says "my record", so the curve and the verdict cover every saved round. A player who has improved has to outweigh the old rounds, or begin another history file.
-- **Should a terminal that can't confirm a flash be refused?** For now it's allowed, and its flash is timed from when the dots were sent, so a frozen connection can cut that short. The same goes for a stall beyond whatever confirms it, such as between mosh's server and the player.
+None.
 
 ## Rules that must always hold
 1. The count I'm scored against is exactly the number of dots that I was shown, whatever the window's size, and even if I resize it or the terminal stalls.

@@ -21,7 +21,14 @@ It needs a UTF-8 terminal of at least 30 by 10. From 80 by 24, everything fits o
 
 **Points.** A round is worth 200, less 20 for each dot that you miss by, and less a price for each dot of your range's width: 7 at 30%, 5 at 50%, 3 at 70%, 2 at 80% and 1 at 90%. You do best with an honest range, which leaves half of your doubt on each side.
 
-**The verdict.** It says "Can't tell yet" until luck is an unlikely explanation. The test allows for your looking after every round: at most 1 calibrated player in 20 is ever wrongly called over- or underconfident.
+**The findings.** Your whole record is judged, and so is each level on its own rounds. A level is marked "over" or "under" when luck is an unlikely explanation for it. The headline takes in all six findings: "You're overconfident", "You're underconfident", "Over- and underconfident", or "Can't tell yet" if nothing is found. The advice says where to try wider or narrower ranges.
+
+## Limits
+- Over a lifetime of play, and though you look after every round, at most 1 calibrated player in 20 is ever called over- or underconfident by any headline or mark.
+- A bias of a point or two may never be found.
+- Old rounds don't fade, so the curve and the findings cover every saved round.
+- Every size of window shares one record, but small windows are easier, so compare mean points only at the same size.
+- A terminal that can't confirm a flash is still allowed, so a stall there, or beyond whatever confirms it (such as mosh's server), can cut a flash short.
 
 ## What's proved
 **The count**
@@ -40,10 +47,17 @@ These proofs stop at the cloud's list of dots. Drawing them, and noticing the wi
 **The record that's judged**
 - A game's record is the rounds that were read from the history at the start, and then this session's, each once.
 - Its rounds, hits and clear hits (those that aren't on a bound) are the counts for those rounds, at each level and in all. So are its points, and their mean to the nearest point.
-- The verdict and the curve are given that whole record, and not just this session's part.
+- The findings and the curve are given that whole record, and not just this session's part. Each level is judged on its own hits and clear hits.
 - If your belief is right, an honest range is a hit at least as often as its level says, and a clear hit at most as often. The verdict's test assumes that.
 
-These proofs stop at the figures that go in. Working out the verdict from them, and showing each in its right place, as with the session's mean, are only tested.
+These proofs stop at the figures that go in. Working out the six verdicts from them, and showing each figure in its right place, as with the session's mean, are only tested.
+
+**The findings**
+- The chances of error that the six verdicts are allowed add up to no more than 1 in 20.
+- The headline names a way exactly when one of the six verdicts points that way.
+- The advice for a level follows its own verdict, or the whole record's if it has none. It never points a way that the headline doesn't name.
+
+These proofs stop at the choice of headline and advice. Their words and the marks on the screen are only tested, and so is that each verdict keeps to its allowance.
 
 **Saving**
 - A save is given all of this session's rounds, and they count as saved only if it succeeds. If the save of a new round fails, a warning is set.
@@ -61,9 +75,11 @@ These proofs stop at the history in memory. The file, and that a save is tried b
 - That the dots show for a whole flash, even if the terminal stalls.
 - Noticing the window's size, also after Ctrl-Z or another stop, and if the terminal ceases to report it.
 - That the screen gives nothing away before you answer, in its text or its colors, whatever else you press.
-- The verdict. Its limit of 1 in 20 comes from Ville's inequality, and a test works out the exact chance over 2,000 rounds.
+- The six verdicts. The limit of 1 in 20 comes from Ville's inequality, and a test adds up their exact chances over 2,000 rounds. Both follow one growing record, and leave out that sessions running at the same time each see a slightly different one.
+- That the headline, the marks and the advice agree on the screen, and that every size of window shows the same findings.
+- That the welcome, the question and the answer show whole phrases at every size from 30 by 10.
 - The figures on the screen, which are compared with a player's own notes over generated sessions.
 - Reading and writing the history, with kills, power loss, full and failing disks, several sessions at once, and 200,000 rounds.
 - The curve, the keys and the rest of the screen.
 
-Nothing checks that your font has `◉`. A terminal that can't confirm a flash is trusted to keep up with it (see NOTES.md).
+Nothing checks that your font has `◉`.
