@@ -1,10 +1,9 @@
 // The six verdicts on a record, and the headline and the advice that follow from them.
-import arrays
 import ./record { Record }
 import ./scoring { Level }
 import ./verdict { Verdict }
 
-pub data Findings { whole: Verdict, by_level: [Verdict; Level.all.size] }
+pub data Findings { whole: Verdict, by_level: List<Verdict> } where by_level.size == Level.all.size
 
 pub table Headline | words: Str {
   overconfident    | "You're overconfident"
@@ -22,7 +21,7 @@ pub fn Findings.of(record: Record) -> Findings {
 
   Findings {
     whole: verdict.of(record),
-    by_level: arrays.map(Level.all, level => verdict.of_level(record, level)),
+    by_level: Level.all.map(level => verdict.of_level(record, level)),
   }
 }
 
