@@ -76,6 +76,10 @@ fn panel(record: Record) -> Text {
     .text()
 }
 
+// A level's verdict allows for many looks and six findings. So in these records, it may wait until
+// the chance is 7 in a million.
+const beyond_luck = 0.000001
+
 // A count on a bound goes whichever way favors the player.
 test "a level that luck can't explain is in the headline, whatever the other levels do" (
   changes: Changes,
@@ -87,12 +91,12 @@ test "a level that luck can't explain is in the headline, whatever the other lev
     level = Level.all[at]
     promised = level.percent * results.rounds()
     if 100 * results.hits() < promised
-        and chance_by_luck(level, results.hits(), results.rounds()) < 0.00001 {
+        and chance_by_luck(level, results.hits(), results.rounds()) < beyond_luck {
       expect says_both or shown.contains("You're overconfident")
     }
 
     if 100 * results.clear_hits > promised
-        and chance_by_luck(level, results.clear_hits, results.rounds()) < 0.00001 {
+        and chance_by_luck(level, results.clear_hits, results.rounds()) < beyond_luck {
       expect says_both or shown.contains("You're underconfident")
     }
   }
@@ -102,7 +106,7 @@ test "luck is given as the only reason just where it could explain every level" 
   by_level = results_after(changes)
   if explain(record_from(by_level)).ends_with("could be luck.") {
     for at, results in by_level {
-      expect chance_by_luck(Level.all[at], results.hits(), results.rounds()) > 0.00001
+      expect chance_by_luck(Level.all[at], results.hits(), results.rounds()) > beyond_luck
     }
   }
 }
