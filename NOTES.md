@@ -10,6 +10,8 @@ None.
 4. Nothing gives the count away before I lock in my range, and I can't change the range afterward.
 5. Every round that I finish is in my history exactly once, or I'm told that it isn't saved. Nothing that's already there is lost.
 6. The headline, the marks and the advice agree with each other, and what's found doesn't depend on my window's size.
+7. If my ranges leave as much doubt above as below, the chance that I'm ever told my aim is off is at most 1 in 20, however often I look, even if they're far too wide or narrow. This 1 in 20 is apart from rule 2's.
+8. A shift that I'm offered points the way that the finding calls for, and would really have earned the mean that's shown.
 
 ## Other rules that a player would notice
 - "Get ready" shows for 0.6 s, and the dots for 0.8 s from when the terminal confirms that it has them, so a slow connection lengthens the flash. The level is named only after they vanish.
@@ -23,11 +25,19 @@ None.
 - Of the 1 in 20, the whole record gets 1 in 50 each way, and each level 1 in 1,000 each way. So a level needs stronger evidence than the whole record does.
 - The total of hits is called unlikely only if the whole record is found to be off and no level points the other way. If one does, the advice names it, and the whole record's advice goes for "the rest". "That could be luck" appears only under "Can't tell yet".
 - Where there's no room for the table, a row above the curve gives the marks, as in "over 80% 90%, under 30%", and there's no advice. In the shortest windows, the headline then moves into the panel's border.
+- Between rounds, `m` gives the whole window to my aim: the finding, a table for my last 50 rounds and for any earlier ones, a chart of the last 50, and the best shift if my aim is off. `m` or Esc goes back to the welcome or the answer, even if I came from the curve or the dots.
+- The best shift is the multiple of 5%, from -50% to +100%, that would have earned the most in my last 50 rounds. It changes both bounds by that share, to the nearest dot (halves up), and stops at 200. A tie goes to the smaller shift, and then to raising.
+- I aim too low when luck is an unlikely explanation for how my misses have split, and the best shift is +10% or more. Too high is the mirror image. Each way gets 1 in 40.
+- The evidence on my aim is any run of rounds up to the latest, so old misses on one side can't hide a strong new lean to the other. The later that a run starts, the longer it has to be.
+- A count on a bound is a hit in the aim's table. In the test for too low, one on my low bound is taken as a miss on the other side, and likewise for too high.
+- Wherever the calibration panel has its table, it says above the curve if I aim too low or too high.
+- Below 80 by 24, the aim's page may leave out its chart, and then its table and the shift's means. It always keeps the finding, any shift's percentage, and the last 50's two counts of misses.
 - Any finding can be withdrawn as the record changes.
 - `v` works only while the window has the size that the cloud was made for.
 - At every size from 30 by 10, the welcome, the question and the answer show whole phrases, and the question shows every key that moves my range. Where room is short, they leave out the welcome's sentences on points, what a hit would score, and how the points add up.
 - A failed save's warning leaves out the file, and then the reason, if its row is too short. In the smallest windows, it takes the place of the number line, and of the curve.
 - The usual history file can't be a link to another folder. Link its folder, or use `--history`.
 - Sessions can run at the same time. Each sees the others' rounds the next time that it starts.
+- Rounds go in the order that they were first saved, even when sessions ran at the same time. Those in a history of the earlier form come first, as they stand there. The next save rewrites it in a form that earlier versions refuse and leave alone.
 - If a save fails, the game says so and goes on, and tries again after the next round and at the end. It exits with 1 if rounds are still unsaved then.
 - It exits with 1, and changes nothing, if the history can't be understood or the terminal doesn't report its size at the start. One that ceases to later on is treated as too small.
