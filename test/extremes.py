@@ -44,9 +44,9 @@ press(keyboard, b"q", b"\x1b[?1049l")  # It leaves the alternate screen.
 assert program.wait(30) == 0
 
 with open("history.json") as file:
-    saved = json.load(file)["sessions"]
-assert all(saved.pop(name) == rounds for name, rounds in sessions.items())
-assert [len(rounds) for rounds in saved.values()] == [1]
+    *earlier, latest = json.load(file)["stretches"]
+assert earlier == [{"session": name, "rounds": rounds} for name, rounds in sessions.items()]
+assert len(latest["rounds"]) == 1
 
 program, keyboard = start(0, 0)
 press(keyboard, b"", b"doesn't report its size")

@@ -75,7 +75,8 @@ def check(stall, answers):
         terminal.program.wait()
 
     with open(history) as file:
-        [[played]] = json.load(file)["sessions"].values()
+        [stretch] = json.load(file)["stretches"]
+    [played] = stretch["rounds"]
     report = f"{history}: {seen} dots for {seconds:.2f} s, scored against {played['truth']}"
     print(report)
     return seen == played["truth"] and seconds >= 0.8

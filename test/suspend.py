@@ -87,8 +87,8 @@ class Job:
         if not os.path.exists(self.history):
             return []
         with open(self.history) as file:
-            sessions = json.load(file)["sessions"]
-        return [played["truth"] for rounds in sessions.values() for played in rounds]
+            stretches = json.load(file)["stretches"]
+        return [played["truth"] for stretch in stretches for played in stretch["rounds"]]
 
 
 def suspended_flash_keeps_its_count(job):
