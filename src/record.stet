@@ -1,5 +1,9 @@
-// A player's rounds, added up for each level of confidence.
+// A player's rounds, added up for each level of confidence. Only the latest are kept one by one,
+// since the screen's library copies the record at every key.
 import ./scoring { Level, Round }
+import ./summary { Summary }
+
+pub const recent_rounds = 50
 
 // `clear_hits` leaves out the hits that landed exactly on a bound.
 pub data Tally { rounds: Size = 0, hits: Size = 0, clear_hits: Size = 0 }
@@ -9,6 +13,8 @@ pub data Tally { rounds: Size = 0, hits: Size = 0, clear_hits: Size = 0 }
 pub type Record {
   tallies: [Tally; Level.all.size] = [Tally {}; Level.all.size],
   pub readonly points: Int = 0,
+  pub readonly recent: List<Round> = [],
+  pub readonly older: Summary = Summary {},
   pub readonly rounds: ProofOnly<List<Round>> = proof_only([]),
 }
   // Each level's figures are those of its rounds.
@@ -24,6 +30,10 @@ pub type Record {
   claim @tallies.sum(tally => tally.hits) == @rounds.count(round => holds(round))
   claim @tallies.sum(tally => tally.clear_hits) == @rounds.count(round => holds_clearly(round))
   claim @points == @rounds.sum(round => round.points())
+
+  // The recent rounds are the last 50, in order, and every other one is among the older.
+  claim @recent.size == min(@rounds.size, 50) and @recent == @rounds[@rounds.size - @recent.size..]
+  claim @older.sums_up(@rounds[..@rounds.size - @recent.size])
 
 // These say what a hit and a clear hit are, apart from the code that counts them.
 pub spec fn holds(round: Round) -> Bool { round.range.low <= round.truth <= round.range.high }
@@ -100,6 +110,8 @@ pub fn Record.add(edit self, round: Round) {
   }
 
   @points += round.points()
+  if @recent.size == recent_rounds { @older.add(@recent.remove(0)) }
+  @recent.push(round)
   @rounds = proof_only(@rounds + [round])
 }
 

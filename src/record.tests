@@ -26,3 +26,11 @@ test "each round is added to its own level" {
   expect record.hits() == 3 and record.clear_hits() == 1 and record.expected_hits() == 4.1
   expect record.average_points() == (180 + 180 + 180 + 160 + 80) / 5
 }
+
+test "the last 50 rounds are kept in order, and the ones before are added up" {
+  played = each(0, 1, 49, 50, 51, 120)
+  rounds = List.filled_by(played, at => round_of(:fifty, at))
+  record = Record.of(rounds)
+  expect record.recent == rounds.last_items(50)
+  expect record.older == Summary.of(rounds[..max(played - 50, 0)])
+}

@@ -1,0 +1,21 @@
+import ./scoring { Count, Level, Range }
+
+fn round_of(level: Level, truth: Count) -> Round {
+  Round { level, range: Range { low: 40, high: 60 }, truth }
+}
+
+test "a count above the range was missed too low, and one on a bound is a hit" {
+  summary = Summary.of([
+    round_of(:ninety, 40),
+    round_of(:ninety, 60),
+    round_of(:ninety, 61),
+    round_of(:thirty, 70),
+    round_of(:fifty, 39),
+  ])
+
+  expect (summary.rounds, summary.hits, summary.too_low, summary.too_high) == (5, 2, 2, 1)
+  expect summary.expected_hits() == 3.5
+  expect summary.average_points() == (180 + 180 + 160 - 140 + 80) / 5
+}
+
+test "no rounds have no mean" { expect Summary.of([]).average_points() is none }
