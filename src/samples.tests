@@ -65,3 +65,8 @@ pub fn results_after(changes: Changes) -> List<Results> {
 
   by_level
 }
+
+// Rounds at 50%, with the range 40 to 60 and these counts, so many times over.
+pub fn repeated(times: Size, counts: [Count]) -> List<Round> {
+  List.filled_by(times * counts.size, at => round_of(:fifty, counts[at % counts.size]))
+}
