@@ -1,0 +1,81 @@
+import random
+import ./samples { repeated }
+import ./scoring { Count, Range }
+
+fn Lean.then(self, way: Way, rounds: [Round]) -> Lean {
+  var lean = self
+  for round in rounds { lean = lean.after(way, round) }
+  lean
+}
+
+fn ways_found(rounds: [Round]) -> List<Way> {
+  Way.all.filter(way => Lean.new().then(way, rounds).is_beyond_luck())
+}
+
+test "a few misses, or evenly split ones, could be luck" {
+  expect ways_found(repeated(each(0..=7), [each(30, 70)])).is_empty()
+  expect ways_found(repeated(1000, [70, 30, 70, 30, 50])).is_empty()
+}
+
+test "misses on one side are found, however many hits come between" {
+  expect ways_found(repeated(10, [70] + List.filled(20, 50))) == [:too_low]
+  expect ways_found(repeated(10, [30] + List.filled(20, 50))) == [:too_high]
+}
+
+test "a count on a bound favors the player" {
+  expect ways_found(repeated(10, [90, 90, 40, 40, 50])).is_empty()
+  expect ways_found(repeated(10, [90, 90, 41, 41, 50])) == [:too_low]
+  expect ways_found(repeated(10, [10, 10, 60, 60, 50])).is_empty()
+  expect ways_found(repeated(10, [10, 10, 59, 59, 50])) == [:too_high]
+  expect ways_found(repeated(1000, [each(40, 60)])).is_empty()
+
+  exact = Round { level: :fifty, range: Range { low: 50, high: 50 }, truth: 50 }
+  expect toss(each(Way.all), exact) is :other_way
+}
+
+test "old misses on one side don't hide a strong new lean to the other, even after 200,000" {
+  (before, lately, way) = each((70, 30, Way.too_high), (30, 70, Way.too_low))
+  old_lean = Lean.new().then(way, repeated(each(120, 200_000), [before]))
+  expect not old_lean.is_beyond_luck()
+  expect old_lean.then(way, repeated(10, [lately, lately, lately, lately, 50])).is_beyond_luck()
+}
+
+test "even the strongest evidence can be withdrawn" {
+  lean = Lean.new().then(:too_low, repeated(20_000, [70]))
+  expect lean.is_beyond_luck()
+  expect not lean.then(:too_low, repeated(20_000, [30])).is_beyond_luck()
+}
+
+fn Lean.purse(self) -> F64 { @evidence() + unstaked(@tosses) }
+
+// With Ville's inequality, this is what limits the chance of error over any number of rounds.
+test "the purse starts at 1, and a fair toss leaves it the same on average" (
+  counts: List<Count>,
+  way: Way,
+) {
+  expect Lean.new().purse() == 1.0
+  lean = Lean.new().then(way, repeated(1, counts.first_items(200)))
+  mean =
+    (lean.then(way, repeated(1, [70])).purse() + lean.then(way, repeated(1, [30])).purse()) / 2.0
+  expect (mean / lean.purse() - 1.0).abs() < 1e-9
+}
+
+// This knows nothing of the bets. Every round is a miss, which gives the most chances to be wrong.
+test "of 1,000 players whose misses are fair tosses, at most 50 are ever found to lean" {
+  set_time_limit(120s)
+  misses = repeated(1, [30, 70])
+  var rng = random.new(1), accused = 0
+  for _ in 0..1000 {
+    var low = Lean.new(), high = Lean.new()
+    for _ in 0..1000 {
+      round = misses[rng.below(2)]
+      (low, high) = (low.after(:too_low, round), high.after(:too_high, round))
+      if low.is_beyond_luck() or high.is_beyond_luck() {
+        accused += 1
+        break
+      }
+    }
+  }
+
+  expect accused <= 50
+}
