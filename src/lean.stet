@@ -65,6 +65,11 @@ pub fn Lean.after(self, way: Way, round: Round) -> Lean {
   Lean { tosses: @tosses + 1, winnings }
 }
 
+pub spec fn of(way: Way, rounds: [Round]) -> Lean {
+  latest = rounds.last() else return Lean.new()
+  of(way, rounds[..rounds.size - 1]).after(way, latest)
+}
+
 // The mean of fair bets is a fair bet.
 fn Lean.evidence(self) -> F64 {
   var total = 0.0

@@ -1,5 +1,6 @@
 // A player's rounds, added up for each level of confidence. Only the latest are kept one by one,
 // since the screen's library copies the record at every key.
+import ./lean { Lean }
 import ./scoring { Level, Round }
 import ./summary { Summary }
 
@@ -15,6 +16,8 @@ pub type Record {
   pub readonly points: Int = 0,
   pub readonly recent: List<Round> = [],
   pub readonly older: Summary = Summary {},
+  pub readonly low_lean: Lean = Lean.new(),
+  pub readonly high_lean: Lean = Lean.new(),
   pub readonly rounds: ProofOnly<List<Round>> = proof_only([]),
 }
   // Each level's figures are those of its rounds.
@@ -34,6 +37,10 @@ pub type Record {
   // The recent rounds are the last 50, in order, and every other one is among the older.
   claim @recent.size == min(@rounds.size, 50) and @recent == @rounds[@rounds.size - @recent.size..]
   claim @older.sums_up(@rounds[..@rounds.size - @recent.size])
+
+  // The evidence for each way has weighed every round, once and in order.
+  claim identical(@low_lean, lean.of(:too_low, @rounds))
+  claim identical(@high_lean, lean.of(:too_high, @rounds))
 
 // These say what a hit and a clear hit are, apart from the code that counts them.
 pub spec fn holds(round: Round) -> Bool { round.range.low <= round.truth <= round.range.high }
@@ -112,6 +119,8 @@ pub fn Record.add(edit self, round: Round) {
   @points += round.points()
   if @recent.size == recent_rounds { @older.add(@recent.remove(0)) }
   @recent.push(round)
+  @low_lean = @low_lean.after(:too_low, round)
+  @high_lean = @high_lean.after(:too_high, round)
   @rounds = proof_only(@rounds + [round])
 }
 

@@ -43,6 +43,9 @@ pub fn best(rounds: [Round]) -> Shift {
     if other % 5 == 0 { is_no_worse(rounds, result, other) }
   }
 
+  // Any shift but 0 earns more than the ranges did as they were.
+  claim result == 0 or earned(rounds, result) > rounds.sum(round => round.points())
+
   var chosen: Shift = 0, most = points_after(rounds, 0)
   for steps in -50 / step..100 / step + 1 {
     invariant chosen % 5 == 0 and most == earned(rounds, chosen)
