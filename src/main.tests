@@ -9,7 +9,7 @@ import server/scenarios {
   power_loss, set_disk_fault,
 }
 import ./scoring { Level }
-import ./sight { visible_dots }
+import ./sight { aim_column, prose, visible_dots }
 
 const usual_file = "/home/ann/.local/share/dots/history.json"
 
@@ -139,6 +139,61 @@ test "sessions that lock in at the same moment keep all of their rounds" with sc
 
     for process in processes { expect quit(process) == 0 }
     expect saved_rounds() == 6
+  })
+}
+
+// A session's rounds as the history has them, each at 50% with the range 40 to 60.
+fn saved_session(times: Size, counts: [Int]) -> Text {
+  rounds =
+    counts.map(count => `{"level":"fifty","range":{"low":40,"high":60},"truth":` + "{count}" + `}`)
+  "[" + List.filled(times, rounds.join(",")).join(",") + "]"
+}
+
+test "my last 50 rounds are the last in a history of the earlier form" with scenarios {
+  with_machine(() => {
+    (lately, figures, words) = each(
+      ([50, 50, 50, 65, 35], "50 30 25.0 10 10 60", "Can't tell your aim yet Last 50"),
+      (
+        [30, 30, 30, 30, 50],
+        "50 10 25.0 0 40 -60",
+        "You aim too high Lowering your last 50 ranges by 25% would have lifted your mean from -60 to 105.",
+      ),
+    )
+
+    earlier = saved_session(40, [70, 70, 70, 50, 50])
+    write_file(
+      "old.json",
+      `{"sessions":{"b":` + earlier + `,"a":` + saved_session(10, lately) + `}}`,
+    )
+    process = start("--history old.json")
+    press(process, "m", "Earlier")
+    page = screen(process)
+    expect aim_column(page, 0) == figures and aim_column(page, 1) == "200 80 100.0 120 0 -20"
+    expect prose(page).contains(words) and quit(process) == 0
+  })
+}
+
+test "rounds go in the order that they were saved, even when sessions ran at the same time"
+    with scenarios {
+  set_time_limit(120s)
+  with_machine(() => {
+    (first, second) = (start(), start())
+    (to_0, to_200) = ("h".repeat(7), "f".repeat(16))
+    for (process, keys, times) in [(first, to_0, 1), (second, to_200, 1), (first, to_0, 50)] {
+      // Watching the screen through so many rounds would be slow, so this just waits.
+      for _ in 0..times {
+        process.type_text(" ")
+        wait(5s)
+        process.type_text("{keys}\r")
+        wait(1s)
+      }
+    }
+
+    expect quit(first) == 0 and quit(second) == 0
+    third = start()
+    press(third, "m", "Earlier")
+    expect aim_column(screen(third), 0).words().list() is ["50", "0", _, "50", "0", _]
+    expect aim_column(screen(third), 1).words().list() is ["2", "0", _, "1", "1", _]
   })
 }
 

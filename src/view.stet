@@ -1,6 +1,7 @@
 // What the screen shows, and what each key does.
 import extra/term_ui as ui
 import extra/tui { Run, Style }
+import ./aim_page
 import ./cloud { Cloud, Window }
 import ./game { Game, Question }
 import ./patterns
@@ -46,13 +47,14 @@ const tall_rows = 20
 // The question has room for the arrows' help beside the letters' from this width.
 const wide_keys_columns = 48
 
-// After an answer, the list of keys needs this width to fit in one row. Otherwise it's wrapped at
-// the second width, which is between two phrases.
-const answer_keys_columns = 41
-const answer_keys_wrap = 20
+// Between rounds, the list of keys needs the first width to fit in one row, or the second if it
+// has `v`. Otherwise it's wrapped at the third, which is between two phrases.
+const keys_columns = 36
+const answer_keys_columns = 49
+const keys_wrap = 28
 
 // What the player has chosen to look at between rounds.
-pub type Page = round | curve | dots
+pub type Page = round | curve | aim | dots
 
 pub data App { game: Game, page: Page = :round, warning: Text = "" }
 
@@ -117,6 +119,10 @@ fn handle_keys_between_rounds(edit app: App) {
     app.toggle(:curve)
   }
 
+  if ui.is_pressed(:char('m'), help: if app.page is :aim { "back" } else { "aim" }) {
+    app.toggle(:aim)
+  }
+
   if app.can_view_dots() and ui.is_pressed(:char('v'), help: "view dots") { app.toggle(:dots) }
 
   if ui.is_pressed(:escape) { app.page = :round }
@@ -150,16 +156,23 @@ fn show_game(app: App) {
     whole.rounds == app.game.earlier + app.game.rounds and session.rounds == app.game.rounds
   }
 
+  claim before aim_page.show(whole) { whole.rounds == app.game.earlier + app.game.rounds }
+
   game = app.game
-  has_room_for_both = game.window.rows >= tall_rows
-  if app.page is not :curve {
-    show_round(game, if has_room_for_both { :fixed(round_rows) } else { :fill })
+  match app.page {
+    :aim => aim_page.show(game.record)
+    :curve => report.show(game.record, Record.of(game.rounds))
+    :round | :dots if game.window.rows < tall_rows => show_round(game, :fill)
+    :round | :dots => {
+      show_round(game, :fixed(round_rows))
+      report.show(game.record, Record.of(game.rounds))
+    }
   }
 
-  if app.page is :curve or has_room_for_both { report.show(game.record, Record.of(game.rounds)) }
   if not app.warning.is_empty() { show_warning(app.warning) }
-  must_wrap = app.can_view_dots() and game.window.columns < answer_keys_columns
-  ui.column(width: if must_wrap { :fixed(answer_keys_wrap) } else { :auto }, () => ui.key_help())
+  must_wrap = game.window.columns
+    < if app.can_view_dots() { answer_keys_columns } else { keys_columns }
+  ui.column(width: if must_wrap { :fixed(keys_wrap) } else { :auto }, () => ui.key_help())
 }
 
 // A warning reads "Not saved: FILE: REASON". The file is the first to be left out.
@@ -208,6 +221,7 @@ fn show_welcome() {
     "{task} {prices} {honesty}",
     "{task} {honesty}",
     task,
+    "Dots flash by. Give a range for their number, just wide enough to be as sure as you're asked.",
   ]
   wording.show_longest(wordings.map(text => [heading, Run { text }]))
 }

@@ -1,6 +1,6 @@
-import ./samples { Changes, Results, record_from, record_with_hits, results_after }
+import ./samples { Changes, Results, record_from, record_with_hits, repeated, results_after }
 import ./scoring { Level, Range }
-import ./sight { visible_dots }
+import ./sight { aim_column, prose, recent_misses, visible_dots }
 
 // Runs the view with no terminal.
 type Player { app: App, session: ui.Session, window: Window }
@@ -206,7 +206,7 @@ fn expect_whole(screen: Str, phrases: [Str]) {
 // A failed save's warning stays through the next question.
 fn expect_whole_round(columns: Int, rows: Int, seed: u64, keys: Str, warning: Str) {
   var player = Player.new(columns, rows, seed)
-  expect_whole(player.screen(), ["How often", "sure?", "space flash", "c curve", "q quit"])
+  expect_whole(player.screen(), ["How often", "sure?", "space flash", "c curve", "m aim", "q quit"])
 
   seen = player.watch()
   player.app.warning = warning
@@ -222,6 +222,7 @@ fn expect_whole_round(columns: Int, rows: Int, seed: u64, keys: Str, warning: St
     "Points: {round.points()}",
     "space flash",
     "c curve",
+    "m aim",
     "v view dots",
     "q quit",
   ])
@@ -295,11 +296,11 @@ fn columns_of(mark: Char, screen: Str) -> List<Int> {
   found
 }
 
-test "Esc goes back to the answer from the curve and from the dots" {
+test "Esc goes back to the answer from the curve, the aim and the dots" {
   var player = Player.new(80, 24)
   _ = player.watch()
   answer = player.press("\r")
-  expect player.press(each("c", "v")) != answer
+  expect player.press(each("c", "m", "v")) != answer
   player.session.send_event(:key(:escape, :plain))
   expect player.screen() == answer
 }
@@ -524,6 +525,15 @@ test "the session's mean covers just this session, and the other mean covers eve
 // What a player could write down about a round, from the screen alone.
 data Noted { percent: Int, low: Int, high: Int, seen: Int }
 
+fn Noted.of(round: Round) -> Noted {
+  Noted {
+    percent: round.level.percent,
+    low: round.range.low,
+    high: round.range.high,
+    seen: round.truth,
+  }
+}
+
 fn Noted.is_hit(self) -> Bool { @low <= @seen <= @high }
 
 // This follows README.md, and doesn't use scoring.stet.
@@ -555,12 +565,7 @@ test "the figures on the screen agree with a player's own notes" (
   seed: u64,
 ) {
   var player = Player.new(80, 24, seed, Record.of(earlier))
-  var notes = earlier.map(round => Noted {
-    percent: round.level.percent,
-    low: round.range.low,
-    high: round.range.high,
-    seen: round.truth,
-  })
+  var notes = earlier.map(round => Noted.of(round))
 
   for presses in turns {
     seen = player.watch()
@@ -716,4 +721,167 @@ fn Player.try_out(edit self, probe: Probe, keys: [tui.Event]) {
     :pause(ms) => _ = @wait(Duration.from_ms(ms))
     :resize(columns, rows) => _ = @resize(columns / 2, rows / 4)
   }
+}
+
+fn aim_screen(rounds: [Round]) -> Text {
+  var player = Player.new(80, 24, record: Record.of(rounds))
+  player.press("m")
+}
+
+const undercounts = repeated(10, [70, 70, 70, 50, 50])
+
+test "m shows which way I miss, and what a shift would have earned" {
+  screen = aim_screen(undercounts)
+  expect screen.contains("You aim too low") and not screen.contains("Earlier")
+  expect aim_column(screen, 0) == "50 20 25.0 30 0 -20"
+  expect prose(screen)
+    .contains("Raising your last 50 ranges by 20% would have lifted your mean from -20 to 80.")
+}
+
+test "misses on both sides are overconfidence, and say nothing of aim" {
+  var player = Player.new(80, 24, record: Record.of(repeated(10, [70, 30, 70, 30, 50])))
+  expect player.screen().contains("You're overconfident")
+  expect not player.screen().contains("You aim") and not player.screen().contains("your aim")
+  screen = player.press("m")
+  expect screen.contains("Can't tell your aim yet") and not screen.contains("%")
+  expect aim_column(screen, 0) == "50 10 25.0 20 20 -60"
+}
+
+test "a count on my low bound is a hit in the table, and tells against aiming too low" {
+  on_bound = aim_screen(repeated(10, [90, 90, 40, 40, 50]))
+  expect on_bound.contains("Can't tell your aim yet") and not on_bound.contains("%")
+  expect aim_column(on_bound, 0) == "50 30 25.0 20 0 -140"
+
+  inside = aim_screen(repeated(10, [90, 90, 41, 41, 50]))
+  expect inside.contains("You aim too low") and aim_column(inside, 0) == aim_column(on_bound, 0)
+  expect prose(inside)
+    .contains("Raising your last 50 ranges by 25% would have lifted your mean from -140 to -117.")
+}
+
+test "it can't tell my aim from no rounds, or from three" {
+  (played, figures) = each((0, "0 0 0.0 0 0"), (3, "3 0 1.5 3 0 -100"))
+  screen = aim_screen(repeated(played, [70]))
+  expect screen.contains("Can't tell your aim yet") and not screen.contains("%")
+  expect aim_column(screen, 0) == figures and screen.contains("mean") == (played > 0)
+}
+
+test "a small window keeps the finding, the shift and the misses, and m works only between rounds" {
+  (columns, rows) = each((30, 10), (60, 20))
+  var player = Player.new(columns, rows, record: Record.of(undercounts))
+  welcome = player.screen()
+  expect_whole(welcome, ["m aim"])
+  page = player.press("m")
+  expect_whole(page, ["You aim too low", "Raising", "by 20%", "m back"])
+  expect recent_misses(page) == (30, 0)
+  expect player.press("m") == welcome and player.press("m") == page
+
+  expect player.press(" ").trim() == "Get ready" and player.press("m").trim() == "Get ready"
+  flash = player.wait(get_ready_time)
+  expect flash.contains(dot) and player.press("m") == flash
+  question = player.wait(flash_time)
+  expect not question.contains("m aim") and player.press("m") == question
+  expect_whole(player.press("\r"), ["Points:", "m aim"])
+}
+
+test "the other keys work on the aim's page" {
+  var player = Player.new(80, 24)
+  seen = player.watch()
+  page = player.press("\rm")
+  expect_whole(page, ["space flash", "c curve", "m back", "v view dots", "q quit"])
+  expect player.press("c").contains("Calibration") and player.press("m") == page
+  expect player.press("v").count(dot) == seen and player.press("m") == page
+}
+
+// These ranges give the longest shift and means, and the older rounds make the table its widest.
+test "every size of window shows my aim in whole phrases" {
+  set_time_limit(120s)
+  far_out = Round { level: :ninety, range: Range { low: 20, high: 20 }, truth: 200 }
+  record = Record.of(List.filled(200_000, far_out))
+  has_played = each(false, true)
+  var player = Player.new(80, 24, record: record)
+  if has_played {
+    _ = player.watch()
+    _ = player.press("hhhhhhh\r")
+    player.app.warning = long_warning
+  }
+
+  _ = player.press("m")
+  for columns in 30..=80 {
+    for rows in 10..=24 {
+      page = player.resize(columns, rows)
+      expect_whole(page, ["You aim too low", "space flash", "c curve", "m back", "q quit"])
+      expect prose(page).contains(" by 100% would have ") and recent_misses(page) == (50, 0)
+      expect page.contains("Not saved") == has_played
+      if page.contains("Earlier") { expect aim_column(page, 1).words().count() == 6 }
+    }
+  }
+
+  expect player.screen().contains("Earlier")
+}
+
+// These follow the words of the rule for the best shift, and don't use shift.stet.
+fn Noted.moved_by(self, percent: Int) -> Noted {
+  [low, high] = [@low, @high].map(bound => {
+    min((bound * (100 + percent)).mul_div(1, 100, :half_up) else panic("it's small"), 200)
+  }) else panic("there are two bounds")
+
+  Noted { ..self, low, high }
+}
+
+fn best_percent(notes: [Noted]) -> Int {
+  List
+    .filled_by(31, at => 5 * at - 50)
+    .sorted_by(percent => {
+      (-notes.sum(noted => noted.moved_by(percent).points()), percent.abs(), -percent)
+    })[0]
+}
+
+fn expect_column(column: Str, notes: [Noted]) {
+  (figures, mean) = column.cut_last(' ')
+  promised = notes.sum(noted => noted.percent)
+  hits = "{notes.count(noted => noted.is_hit())} {promised / 100}.{promised / 10 % 10}"
+  too_low = notes.count(noted => noted.seen > noted.high)
+  too_high = notes.count(noted => noted.seen < noted.low)
+  expect figures == "{notes.size} {hits} {too_low} {too_high}"
+  expect is_mean_points(mean?.to_int() else panic("{column} has no mean"), notes)
+}
+
+// The older rounds lean both ways in turn, so that either finding can follow.
+test "the aim's figures agree with a player's own notes, and its shift is the best one" (
+  drawn: List<Round>,
+  times: u8,
+  columns: u8,
+  rows: u8,
+) {
+  var rounds = repeated(400, [70]) + repeated(60, [30])
+  for _ in 0..=times % 20 { rounds.extend(drawn.first_items(30)) }
+  var player = Player.new(80, 24, record: Record.of(rounds))
+  _ = player.watch()
+  screen = player.press("\rm")
+  notes = (rounds + player.app.game.rounds).map(round => Noted.of(round))
+  recent = notes.last_items(50)
+  expect_column(aim_column(screen, 0), recent)
+  expect_column(aim_column(screen, 1), notes[..notes.size - 50])
+
+  small = player.resize(columns / 4 + 30, rows / 16 + 10)
+  expect recent_misses(small) == recent_misses(screen) and not small.contains("…")
+  if screen.contains("Can't tell your aim yet") {
+    expect small.contains("Can't tell your aim yet") and not (screen + small).contains("%")
+    return
+  }
+
+  best = best_percent(recent)
+  (finding, moving) = if best > 0 { ("too low", "Raising") } else { ("too high", "Lowering") }
+  for words in [prose(screen), prose(small)] {
+    expect words.contains("You aim {finding}") and words.contains(moving)
+    expect number_after(words, " by ") == best.abs() >= 10
+  }
+
+  means = prose(screen).replace(".", "")
+  mean = number_after(means, "mean from ")
+  expect is_mean_points(mean, recent)
+  expect is_mean_points(
+    number_after(means, "from {mean} to "),
+    recent.map(noted => noted.moved_by(best)),
+  )
 }
