@@ -2,6 +2,7 @@
 import extra/term_ui as ui
 import extra/tui { Run, Style }
 import ./aim { Aim }
+import ./aim_chart
 import ./record { Record }
 import ./summary { Summary }
 import ./wording
@@ -9,12 +10,13 @@ import ./wording
 const muted = Style { dim: true }
 const finding_style = Style { color: :magenta, bold: true }
 
-// The finding, the shift's sentence at its tallest, a gap and the table.
-const rows_with_table = 1 + 4 + 1 + 7
+// The finding, the shift's sentence at its tallest, and the table between two gaps.
+const rows_with_table = 1 + 4 + 1 + 7 + 1
 const min_table_columns = 32
 
 pub fn show(record: Record) {
   claim before Aim.of(judged) { judged.rounds == record.rounds }
+  claim before aim_chart.show(drawn) { drawn == record.recent }
 
   found = Aim.of(record)
   recent = Summary.of(record.recent)
@@ -30,7 +32,12 @@ pub fn show(record: Record) {
     if columns >= table_width and rows >= rows_with_table {
       if wordings.first() is some(sentence) { ui.text(sentence) }
       ui.label("")
-      show_table(lines)
+      ui.row(height: :fill, gap: 2, () => {
+        ui.column(width: :fixed(table_width), () => show_table(lines))
+        if columns >= table_width + 2 + aim_chart.min_columns {
+          ui.column(width: :fill, () => aim_chart.show(record.recent))
+        }
+      })
     } else {
       ui.label("{heading(recent)}:", style: muted)
       ui.label("{recent.too_low} too low, {recent.too_high} too high")
@@ -89,4 +96,8 @@ fn show_table(lines: [Text]) {
   for at, line in lines {
     ui.label(line, style: if at == 0 { muted } else { Style {} })
   }
+
+  ui.label("")
+  wordings: List<Text> = ["A miss is too low if the count was above your range.", ""]
+  wording.show_longest(wordings.map(text => [Run { text, style: muted }]))
 }

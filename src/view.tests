@@ -738,6 +738,17 @@ test "m shows which way I miss, and what a shift would have earned" {
     .contains("Raising your last 50 ranges by 20% would have lifted your mean from -20 to 80.")
 }
 
+test "the chart has the last 50 rounds, with its axes named and its marks explained" {
+  screen = aim_screen(repeated(10, [200]) + undercounts)
+  expect_whole(screen, ["true count", "middle of your range", "o hit  x miss", "perfect aim"])
+
+  // The table takes the first 36 columns, and the last 5 rows are below the plot.
+  lines = screen.lines()
+  top = lines.find_where(line => line.contains(" 100┤")) else panic("the scale isn't 100")
+  plotted = lines[top..lines.size - 5].flat_map(line => line.char_list().last_items(80 - 36))
+  expect plotted.filter(char => char is 'o' | 'x' | '*') == ['x', 'o']
+}
+
 test "misses on both sides are overconfidence, and say nothing of aim" {
   var player = Player.new(80, 24, record: Record.of(repeated(10, [70, 30, 70, 30, 50])))
   expect player.screen().contains("You're overconfident")
@@ -816,7 +827,7 @@ test "every size of window shows my aim in whole phrases" {
     }
   }
 
-  expect player.screen().contains("Earlier")
+  expect_whole(player.screen(), ["Earlier", "true count", "middle of your range", "perfect aim"])
 }
 
 // These follow the words of the rule for the best shift, and don't use shift.stet.
