@@ -1,6 +1,7 @@
 // The panel that shows a record: its curve, its findings and its points.
 import extra/term_ui as ui
 import extra/tui { Run, Style }
+import ./aim { Aim }
 import ./curve
 import ./findings { Advice, Findings }
 import ./record { Record }
@@ -18,6 +19,7 @@ const rows_with_marks = 5 + curve.min_rows
 pub fn show(record: Record, session: Record) {
   // The findings and the curve are of the whole record, and not just of this session.
   claim before Findings.of(judged) { judged.rounds == record.rounds }
+  claim before Aim.of(judged) { judged.rounds == record.rounds }
   claim before curve.draw(_, drawn) { drawn.rounds == record.rounds }
 
   found = Findings.of(record)
@@ -28,7 +30,11 @@ pub fn show(record: Record, session: Record) {
     ui.panel(title, height: :fill, padding: (1, 0), () => ui.with_size((columns, rows) => {
       if columns >= min_curve_width + 2 + figures_width and rows >= 12 {
         ui.row(height: :fill, gap: 2, () => {
-          show_curve(record)
+          ui.column(width: :fill, () => {
+            show_aim(Aim.of(record))
+            show_curve(record)
+          })
+
           ui.column(width: :fixed(figures_width), () => show_figures(record, found, session))
         })
       } else {
@@ -39,6 +45,11 @@ pub fn show(record: Record, session: Record) {
       }
     }))
   })
+}
+
+// This goes above the curve, since the longest advice leaves no row free beside it.
+fn show_aim(found: Aim) {
+  if found is not :cannot_tell { ui.label(found.words(), style: finding_style) }
 }
 
 fn show_curve(record: Record) { ui.canvas((edit frame) => curve.draw(edit frame, record)) }

@@ -461,6 +461,7 @@ test "the longest advice fits, even after 200,000 rounds" {
 
   screen = first_screen(record_with_hits(hits, rounds_each: 40_000))
   expect read_explanation(screen).ends_with(advice) and screen.contains("Mean points")
+  expect_whole(screen, ["You aim too low"])
 }
 
 test "the headline, the marks and the advice agree" (changes: Changes) {
@@ -738,6 +739,20 @@ test "m shows which way I miss, and what a shift would have earned" {
     .contains("Raising your last 50 ranges by 20% would have lifted your mean from -20 to 80.")
 }
 
+test "the calibration panel says which way I aim, wherever it has its table" {
+  (counts, words) =
+    each(([70, 70, 70, 50, 50], "You aim too low"), ([30, 30, 30, 50, 50], "You aim too high"))
+  (columns, rows, keys) = each((80, 24, ""), (80, 24, "c"), (74, 15, "c"), (200, 60, ""))
+  var player = Player.new(
+    columns,
+    rows,
+    record: Record.of(repeated(10, counts.map(count => scoring.Count(count)))),
+  )
+  screen = player.press(keys)
+  expect_whole(screen, [words, "said    hit   rounds", "◆", "That could be luck"])
+  expect read_findings(screen) == Reading { headline: "Can't tell yet" }
+}
+
 test "the chart has the last 50 rounds, with its axes named and its marks explained" {
   screen = aim_screen(repeated(10, [200]) + undercounts)
   expect_whole(screen, ["true count", "middle of your range", "o hit  x miss", "perfect aim"])
@@ -868,7 +883,12 @@ test "the aim's figures agree with a player's own notes, and its shift is the be
   for _ in 0..=times % 20 { rounds.extend(drawn.first_items(30)) }
   var player = Player.new(80, 24, record: Record.of(rounds))
   _ = player.watch()
-  screen = player.press("\rm")
+  answer = player.press("\r")
+  screen = player.press("m")
+  for words in ["You aim too low", "You aim too high"] {
+    expect answer.contains(words) == screen.contains(words)
+  }
+
   notes = (rounds + player.app.game.rounds).map(round => Noted.of(round))
   recent = notes.last_items(50)
   expect_column(aim_column(screen, 0), recent)
