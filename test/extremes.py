@@ -38,6 +38,7 @@ with open("history.json", "w") as file:
 
 program, keyboard = start(80, 24)
 press(keyboard, b"", b"overconfident")
+press(keyboard, b"m", b"199950")  # the earlier rounds
 press(keyboard, b" ", b"200001")
 press(keyboard, b"\r", b"Points:")
 press(keyboard, b"q", b"\x1b[?1049l")  # It leaves the alternate screen.
@@ -47,6 +48,13 @@ with open("history.json") as file:
     *earlier, latest = json.load(file)["stretches"]
 assert earlier == [{"session": name, "rounds": rounds} for name, rounds in sessions.items()]
 assert len(latest["rounds"]) == 1
+
+# The save has rewritten the history in its present form.
+program, keyboard = start(80, 24)
+press(keyboard, b"", b"overconfident")
+press(keyboard, b"m", b"199951")
+press(keyboard, b"q", b"\x1b[?1049l")
+assert program.wait(30) == 0
 
 program, keyboard = start(0, 0)
 press(keyboard, b"", b"doesn't report its size")
