@@ -17,17 +17,23 @@ It needs a UTF-8 terminal of at least 30 by 10. From 80 by 24, everything fits o
 | Enter | Lock in the range |
 | `v` | See the dots again after the answer, or go back |
 | `c` | Give the curve the whole window between rounds, or go back |
+| `m` | Give your aim the whole window between rounds, or go back |
 | `q` | Quit |
 
 **Points.** A round is worth 200, less 20 for each dot that you miss by, and less a price for each dot of your range's width: 7 at 30%, 5 at 50%, 3 at 70%, 2 at 80% and 1 at 90%. You do best with an honest range, which leaves half of your doubt on each side.
 
 **The findings.** Your whole record is judged, and so is each level on its own rounds. A level is marked "over" or "under" when luck is an unlikely explanation for it. The headline takes in all six findings: "You're overconfident", "You're underconfident", "Over- and underconfident", or "Can't tell yet" if nothing is found. The advice says where to try wider or narrower ranges.
 
+**Your aim.** Most people undercount, and then moving their ranges earns more than widening them. `m` shows a table of your last 50 rounds beside any earlier ones, and a chart of those 50 counts against the middles of your ranges. It says "You aim too low" when luck is an unlikely explanation for how your misses have split, and raising the last 50 ranges by 10% or more would have earned the most. It then gives that shift, and the mean that it would have earned. "You aim too high" is the mirror image. Either shows above the curve too, wherever the table of levels does.
+
 ## Limits
 - Over a lifetime of play, and though you look after every round, at most 1 calibrated player in 20 is ever called over- or underconfident by any headline or mark.
+- Apart from that, at most 1 player in 20 whose ranges leave as much doubt above as below is ever told that their aim is off.
+- The longer your record, the more misses a new lean needs: about 10 in a row at the start, and about 35 after 200,000 rounds.
 - A bias of a point or two may never be found.
-- Old rounds don't fade, so the curve and the findings cover every saved round.
+- Old rounds don't fade, so the curve and the findings on confidence cover every saved round.
 - Every size of window shares one record, but small windows are easier, so compare mean points only at the same size.
+- Once this version has saved a round, earlier versions refuse the history, and leave it alone.
 - A terminal that can't confirm a flash is still allowed, so a stall there, or beyond whatever confirms it (such as mosh's server), can cut a flash short.
 
 ## What's proved
@@ -59,9 +65,19 @@ These proofs stop at the figures that go in. Working out the six verdicts from t
 
 These proofs stop at the choice of headline and advice. Their words and the marks on the screen are only tested, and so is that each verdict keeps to its allowance.
 
+**Your aim**
+- The last 50 rounds are the record's last 50, and every other round is among the earlier ones. The rounds, hits, misses each way and points that are added up for each part are those of its rounds.
+- The evidence for each way has weighed every round of the record, once and in order. A count on your low bound tells against "too low", and one on your high bound against "too high".
+- The best shift earns the most of all the multiples of 5% from -50% to +100%, with bounds rounded to the nearest dot (halves up) and stopped at 200. A tie goes to the smaller shift, and then to raising.
+- Your aim is found to be off exactly when the evidence for one way is taken to be beyond luck, and the best shift is 10% or more that way.
+- A shift that's offered points the way that the finding calls for. It would have earned more than your ranges did, and both of its means are right to the nearest point.
+
+These proofs stop at the finding and its figures. That the evidence keeps to its 1 in 20, how soon it finds a lean, and the page's words, table and chart are only tested.
+
 **Saving**
 - A save is given all of this session's rounds, and they count as saved only if it succeeds. If the save of a new round fails, a warning is set.
 - Putting a session's rounds in the history leaves every other session's as they were.
+- Its new rounds go last, and no other round moves, unless someone has changed that session's rounds in the file. A history of the earlier form keeps its order.
 - The compiler checks that only that save writes a file.
 
 These proofs stop at the history in memory. The file, and that a save is tried before the answer is drawn, are only tested.
@@ -76,10 +92,12 @@ These proofs stop at the history in memory. The file, and that a save is tried b
 - Noticing the window's size, also after Ctrl-Z or another stop, and if the terminal ceases to report it.
 - That the screen gives nothing away before you answer, in its text or its colors, whatever else you press.
 - The six verdicts. The limit of 1 in 20 comes from Ville's inequality, and a test adds up their exact chances over 2,000 rounds. Both follow one growing record, and leave out that sessions running at the same time each see a slightly different one.
+- The evidence on your aim. Its 1 in 20 comes from Ville's inequality too, and also follows one growing record. Tests check that each of its bets is fair, count the simulated players who are wrongly told, and check that those who guess a fifth low usually hear within 40 rounds.
+- That the aim's page keeps its finding, shift and misses in whole phrases at every size from 30 by 10.
 - That the headline, the marks and the advice agree on the screen, and that every size of window shows the same findings.
 - That the welcome, the question and the answer show whole phrases at every size from 30 by 10.
 - The figures on the screen, which are compared with a player's own notes over generated sessions.
 - Reading and writing the history, with kills, power loss, full and failing disks, several sessions at once, and 200,000 rounds.
-- The curve, the keys and the rest of the screen.
+- The curve, the aim's chart, the keys and the rest of the screen.
 
 Nothing checks that your font has `◉`.
