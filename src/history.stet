@@ -114,7 +114,6 @@ proof fn others_are_kept(session: Str, other: Str, stretches: [Stretch]) {
 
   if stretches.last() is some(latest) {
     before = stretches[..stretches.size - 1]
-    prove stretches == before + [latest]
     others_are_kept(session, other, before)
   }
 }

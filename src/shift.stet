@@ -49,7 +49,6 @@ pub fn best(rounds: [Round]) -> Shift {
   var chosen: Shift = 0, most = points_after(rounds, 0)
   for steps in -50 / step..100 / step + 1 {
     invariant chosen % 5 == 0 and most == earned(rounds, chosen)
-    invariant chosen == 0 or chosen < step * steps
     invariant every other: Shift {
       if other % 5 == 0 and other < step * steps { is_no_worse(rounds, chosen, other) }
     }

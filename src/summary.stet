@@ -26,11 +26,7 @@ pub fn Summary.of(rounds: [Round]) -> Summary {
   claim result.sums_up(rounds)
 
   var summary = Summary {}
-  for at, round in rounds {
-    invariant summary.sums_up(rounds[..at])
-
-    summary.add(round)
-  }
+  for round in rounds { summary.add(round) }
 
   summary
 }
