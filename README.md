@@ -67,12 +67,12 @@ These proofs stop at the choice of headline and advice. Their words and the mark
 
 **Your aim**
 - The last 50 rounds are the record's last 50, and every other round is among the earlier ones. The rounds, hits, misses each way and points that are added up for each part are those of its rounds.
-- The evidence for each way has weighed every round of the record, once and in order. A count on your low bound tells against "too low", and one on your high bound against "too high".
+- The evidence for each way has weighed every round of the record, once and in order. For "too low", a count on your low bound is classed as a miss on the other side, and likewise for "too high".
 - The best shift earns the most of all the multiples of 5% from -50% to +100%, with bounds rounded to the nearest dot (halves up) and stopped at 200. A tie goes to the smaller shift, and then to raising.
 - Your aim is found to be off exactly when the evidence for one way is taken to be beyond luck, and the best shift is 10% or more that way.
 - A shift that's offered points the way that the finding calls for. It would have earned more than your ranges did, and both of its means are right to the nearest point.
 
-These proofs stop at the finding and its figures. That the evidence keeps to its 1 in 20, how soon it finds a lean, and the page's words, table and chart are only tested.
+These proofs stop at the finding and its figures. The weight that each miss is given, that the evidence keeps to its 1 in 20, how soon it finds a lean, and the page's words, table and chart are only tested.
 
 **Saving**
 - A save is given all of this session's rounds, and they count as saved only if it succeeds. If the save of a new round fails, a warning is set.
