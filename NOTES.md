@@ -1,17 +1,19 @@
 # Notes
 
 ## Open questions
-None.
+- Should the view of my last 50 rounds be able to find something that all my rounds don't show? Today it can't, so 50 hits in a row after 200 misses get "Can't tell yet" there. Judging each 50 alone would sooner or later accuse every calibrated player, against rule 2, whose 1 in 20 is all given out. A test of its own would need a share of that, which would delay the findings on all rounds, or else a separate allowance, as my aim has.
 
 ## Rules that must always hold
 1. The count I'm scored against is exactly the number of dots that I was shown, whatever the window's size, and even if I resize it or the terminal stalls.
-2. I'm called overconfident or underconfident only when luck is an unlikely explanation. If I'm calibrated at every level, the chance that any headline or mark ever calls me so is at most 1 in 20, however often I look. If nothing is found, I'm told that it can't tell yet.
+2. I'm called overconfident or underconfident only when luck is an unlikely explanation. If I'm calibrated at every level, the chance that any headline or mark, in either view, ever calls me so is at most 1 in 20, however often I look. If nothing is found, I'm told that it can't tell yet.
 3. My honest range earns the most points in the long run. An absurdly wide one can't win, and nor can a boastfully narrow one.
 4. Nothing gives the count away before I lock in my range, and I can't change the range afterward.
 5. Every round that I finish is in my history exactly once, or I'm told that it isn't saved. Nothing that's already there is lost.
 6. The headline, the marks and the advice agree with each other, and what's found doesn't depend on my window's size.
 7. If my ranges leave as much doubt above as below, the chance that I'm ever told my aim is off is at most 1 in 20, however often I look, even if they're far too wide or narrow. This 1 in 20 is apart from rule 2's.
 8. A shift that I'm offered points the way that the finding calls for, and would really have earned the mean that's shown.
+9. The figures in the view of my last 50 are those of exactly my last 50 rounds, the same ones as on the aim's page.
+10. Switching views changes nothing in my record or my round, and switching twice gives the screen that I had.
 
 ## Other rules that a player would notice
 - "Get ready" shows for 0.6 s, and the dots for 0.8 s from when the terminal confirms that it has them, so a slow connection lengthens the flash. The level is named only after they vanish.
@@ -25,6 +27,9 @@ None.
 - Of the 1 in 20, the whole record gets 1 in 50 each way, and each level 1 in 1,000 each way. So a level needs stronger evidence than the whole record does.
 - The total of hits is called unlikely only if the whole record is found to be off and no level points the other way. If one does, the advice names it, and the whole record's advice goes for "the rest". "That could be luck" appears only under "Can't tell yet".
 - Where there's no room for the table, a row above the curve gives the marks, as in "over 80% 90%, under 30%", and there's no advice. In the shortest windows, the headline then moves into the panel's border.
+- Between rounds, wherever the calibration panel is on the screen, `r` is listed, and switches it between all my rounds and my last 50 (all, if I have fewer). Each session starts on all rounds, and my choice lasts until I switch again or quit. The session's mean and the line on my aim are the same in both views.
+- The view of my last 50 has a finding, on the total or on a level, only if all my rounds have that finding and the last 50 alone pass the same test. If that leaves "Can't tell yet" where the last 50 alone would have had a finding, it says "That could be luck, or a recent change."
+- "Last 50" is in the panel's border. If the headline is there, it goes before the mean instead, and the session's mean gives way if the row is too short.
 - Between rounds, `m` gives the whole window to my aim: the finding, a table for my last 50 rounds and for any earlier ones, a chart of the last 50, and the best shift if my aim is off. `m` or Esc goes back to the welcome or the answer, even if I came from the curve or the dots.
 - The best shift is the multiple of 5%, from -50% to +100%, that would have earned the most in my last 50 rounds. It changes both bounds by that share, to the nearest dot (halves up), and stops at 200. A tie goes to the smaller shift, and then to raising.
 - I aim too low when luck is an unlikely explanation for how my misses have split, and the best shift is +10% or more. Too high is the mirror image. Each way gets 1 in 40.
