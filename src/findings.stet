@@ -25,6 +25,47 @@ pub fn Findings.of(record: Record) -> Findings {
   }
 }
 
+// Returns those of the record's findings that its last 50 rounds bear out.
+//
+// The last 50 can't be judged alone. A verdict's limit on error is for one growing record, and
+// among ever new sets of 50, luck is sure to give a lopsided one in the end.
+pub fn Findings.of_last_50(record: Record) -> Findings {
+  claim every way: Verdict {
+    if way is not :cannot_tell {
+      (result.whole == way) == (verdict.of(record) == way and verdict.of(record.last_50()) == way)
+    }
+  }
+
+  claim every way: Verdict, level: Level {
+    if way is not :cannot_tell {
+      (result.at(level) == way)
+        == (verdict.of_level(record, level) == way
+          and verdict.of_level(record.last_50(), level) == way)
+    }
+  }
+
+  Findings.of(record).shared_with(Findings.of(record.last_50()))
+}
+
+fn Findings.shared_with(self, other: Findings) -> Findings {
+  // Nobody is called anything that either headline alone wouldn't call them.
+  claim result.headline().says_no_more_than(@headline())
+  claim result.headline().says_no_more_than(other.headline())
+
+  Findings {
+    whole: agreed(@whole, other.whole),
+    by_level: Level.all.map(level => agreed(@at(level), other.at(level))),
+  }
+}
+
+fn agreed(one: Verdict, other: Verdict) -> Verdict {
+  if one == other { one } else { :cannot_tell }
+}
+
+spec fn Headline.says_no_more_than(self, other: Headline) -> Bool {
+  self is :cannot_tell or self == other or other is :both
+}
+
 pub fn Findings.at(self, level: Level) -> Verdict { @by_level[Int(level)] }
 
 pub fn Findings.levels_found(self, found: Verdict) -> List<Level> {

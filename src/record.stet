@@ -72,6 +72,16 @@ pub fn Record.of(rounds: [Round]) -> Record {
   record
 }
 
+// Returns a record of just the last 50 rounds, or of all of them if there are fewer.
+pub fn Record.last_50(self) -> Record {
+  claim result.rounds == @rounds[max(@rounds.size - 50, 0)..]
+
+  // These are the rounds that the aim's page shows.
+  claim result.rounds == @recent
+
+  Record.of(@recent)
+}
+
 pub fn Record.tally(self, level: Level) -> Tally {
   claim result.rounds == @rounds.count(round => round.level == level)
   claim result.hits == @rounds.count(round => round.level == level and holds(round))
