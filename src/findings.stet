@@ -62,7 +62,7 @@ fn agreed(one: Verdict, other: Verdict) -> Verdict {
   if one == other { one } else { :cannot_tell }
 }
 
-spec fn Headline.says_no_more_than(self, other: Headline) -> Bool {
+pub spec fn Headline.says_no_more_than(self, other: Headline) -> Bool {
   self is :cannot_tell or self == other or other is :both
 }
 

@@ -5,7 +5,7 @@ import ./aim { Aim }
 import ./curve
 import ./findings { Advice, Findings }
 import ./record { Record }
-import ./scoring { Level }
+import ./scoring { Level, Round }
 import ./verdict { Verdict }
 
 const muted = Style { dim: true }
@@ -16,35 +16,66 @@ const min_curve_width = 36
 // The borders, and a row each for the headline, the marks and the means, around the smallest curve.
 const rows_with_marks = 5 + curve.min_rows
 
-pub fn show(record: Record, session: Record) {
-  // The findings and the curve are of the whole record, and not just of this session.
-  claim before Findings.of(judged) { judged.rounds == record.rounds }
-  claim before Aim.of(judged) { judged.rounds == record.rounds }
-  claim before curve.draw(_, drawn) { drawn.rounds == record.rounds }
+// The rounds that the panel covers.
+pub table Span | title: Str {
+  all_rounds   | "Calibration"
+  last_50      | "Calibration: Last 50"
+}
 
-  found = Findings.of(record)
+// This says which they are, apart from the code that picks them.
+spec fn Span.of(self, rounds: [Round]) -> [Round] {
+  if self is :last_50 and rounds.size > 50 { rounds[rounds.size - 50..] } else { rounds }
+}
+
+pub fn show(record: Record, session: Record, span: Span) {
+  // The curve and the figures are of exactly the span's rounds.
+  claim before curve.draw(_, drawn) { drawn.rounds == span.of(record.rounds) }
+  claim before show_figures(listed, _, _) { listed.rounds == span.of(record.rounds) }
+  claim before show_averages(averaged, played, _, _) {
+    averaged.rounds == span.of(record.rounds) and played.rounds == session.rounds
+  }
+
+  // The findings and the aim are given the whole record, whatever the span.
+  claim before Span.findings(chosen, judged) { chosen == span and judged.rounds == record.rounds }
+  claim before Aim.of(judged) { judged.rounds == record.rounds }
+
+  shown = if span is :last_50 { record.last_50() } else { record }
+  found = span.findings(record)
   ui.with_size((_, panel_rows) => {
     // In the shortest windows, the headline moves into the border to leave its row to the marks.
     is_cramped = found.has_marks() and panel_rows < rows_with_marks
-    title = if is_cramped { found.headline().words } else { "Calibration" }
+    title = if is_cramped { found.headline().words } else { span.title }
     ui.panel(title, height: :fill, padding: (1, 0), () => ui.with_size((columns, rows) => {
       if columns >= min_curve_width + 2 + figures_width and rows >= 12 {
         ui.row(height: :fill, gap: 2, () => {
           ui.column(width: :fill, () => {
             show_aim(Aim.of(record))
-            show_curve(record)
+            show_curve(shown)
           })
 
-          ui.column(width: :fixed(figures_width), () => show_figures(record, found, session))
+          ui.column(width: :fixed(figures_width), () => show_figures(shown, found, session))
         })
       } else {
         if not is_cramped { show_headline(found) }
         if found.has_marks() { show_marks(found, columns) }
-        show_curve(record)
-        show_averages(record, session, columns)
+        show_curve(shown)
+        prefix = if is_cramped and span is :last_50 { "Last 50: " } else { "" }
+        show_averages(shown, session, columns, prefix)
       }
     }))
   })
+}
+
+fn Span.findings(self, record: Record) -> Findings {
+  claim before Findings.of(judged) { self is :last_50 or judged.rounds == record.rounds }
+
+  // Switching never calls me anything that the view of all my rounds doesn't.
+  claim result.headline().says_no_more_than(Findings.of(record).headline())
+
+  match self {
+    :all_rounds => Findings.of(record)
+    :last_50 => Findings.of_last_50(record)
+  }
 }
 
 // This goes above the curve, since the longest advice leaves no row free beside it.
@@ -116,6 +147,9 @@ fn explanation(record: Record, found: Findings) -> Text {
   match found.whole {
     :overconfident => "{counts} That's unlikely to be luck, so try wider ranges."
     :underconfident => "{counts} That's unlikely to be luck, so try narrower ranges."
+    // The last 50 can be lopsided with nothing found, if the whole record doesn't agree.
+    :cannot_tell if Findings.of(record).headline() is not :cannot_tell =>
+      "{counts} That could be luck, or a recent change."
     :cannot_tell if on_bound > 0 and has_surplus =>
       "{counts} That could be luck, or the {on_bound.with_commas()} on a bound."
     :cannot_tell => "{counts} That could be luck."
@@ -154,10 +188,11 @@ fn list_of(levels: [Level]) -> Text {
   list
 }
 
-// A word is left out if there's no room for it, so that no digit is.
-fn show_averages(record: Record, session: Record, columns: Int) {
+// Where room is short, a word is left out, and then the session's mean, so that no number is cut.
+fn show_averages(record: Record, session: Record, columns: Int, prefix: Str = "") {
   overall = record.average_points() else return
   lately = if session.average_points() is some(points) { ", session {points}" } else { "" }
-  line = "Mean points {overall}{lately}"
-  ui.label(if line.size <= columns { line } else { "Mean {overall}{lately}" })
+  with_session = ["Mean points", "Mean"].map(name => "{prefix}{name} {overall}{lately}")
+  fitting = with_session.first_where(line => line.size <= columns)
+  ui.label(fitting else "{prefix}Mean points {overall}")
 }

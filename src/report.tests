@@ -1,4 +1,4 @@
-import ./samples { Changes, record_from, record_with_hits, results_after }
+import ./samples { Changes, record_from, record_with_hits, repeated, results_after }
 import ./scoring { Range, Round }
 
 fn record_of(level: Level, clear_hits: Size, on_bound: Size, misses: Size) -> Record {
@@ -69,10 +69,10 @@ test "luck is given as the only reason just for figures that luck could give" (
 }
 
 // The panel as it's drawn below the round, in a window of 80 by 24.
-fn panel(record: Record) -> Text {
+fn panel(record: Record, span: Span = :all_rounds) -> Text {
   var session = ui.Session.new((80, 14))
   session
-    .render((edit provider) => with ui.View = edit provider { show(record, Record.new()) })
+    .render((edit provider) => with ui.View = edit provider { show(record, Record.new(), span) })
     .text()
 }
 
@@ -109,4 +109,25 @@ test "luck is given as the only reason just where it could explain every level" 
       expect chance_by_luck(Level.all[at], results.hits(), results.rounds()) > beyond_luck
     }
   }
+}
+
+test "the panel for the last 50 has their curve and figures, and nothing of the older rounds" {
+  mended = repeated(10, [50, 50, 50, 65, 35])
+  shown = panel(Record.of(repeated(100, [70, 30]) + mended), :last_50).lines()
+  expect shown[0].contains("Calibration: Last 50")
+  expect shown[1..] == panel(Record.of(mended)).lines()[1..]
+}
+
+test "a lopsided last 50 that the whole record doesn't confirm isn't put down to luck alone" {
+  (rounds, hits) = each(
+    (repeated(2000, [50, 70]) + repeated(25, [70, 30]), 0),
+    (repeated(100, [70, 30]) + repeated(50, [50]), 50),
+  )
+
+  record = Record.of(rounds)
+  expect explanation(record.last_50(), Findings.of_last_50(record))
+    == "{hits} hits against 25.0 expected. That could be luck, or a recent change."
+  shown = panel(record, :last_50)
+  expect shown.contains("Can't tell yet") and shown.contains("change.")
+  expect not shown.contains("over") and not shown.contains("under")
 }

@@ -152,7 +152,7 @@ fn show_cloud(shown: Cloud) {
 }
 
 fn show_game(app: App) {
-  claim before report.show(whole, session) {
+  claim before report.show(whole, session, _) {
     whole.rounds == app.game.earlier + app.game.rounds and session.rounds == app.game.rounds
   }
 
@@ -161,11 +161,11 @@ fn show_game(app: App) {
   game = app.game
   match app.page {
     :aim => aim_page.show(game.record)
-    :curve => report.show(game.record, Record.of(game.rounds))
+    :curve => report.show(game.record, Record.of(game.rounds), :all_rounds)
     :round | :dots if game.window.rows < tall_rows => show_round(game, :fill)
     :round | :dots => {
       show_round(game, :fixed(round_rows))
-      report.show(game.record, Record.of(game.rounds))
+      report.show(game.record, Record.of(game.rounds), :all_rounds)
     }
   }
 
