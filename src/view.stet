@@ -6,7 +6,7 @@ import ./cloud { Cloud, Window }
 import ./game { Game, Question }
 import ./patterns
 import ./record { Record }
-import ./report
+import ./report { Span }
 import ./ruler
 import ./scoring { Round }
 import ./wording
@@ -48,15 +48,20 @@ const tall_rows = 20
 const wide_keys_columns = 48
 
 // Between rounds, the list of keys needs the first width to fit in one row, or the second if it
-// has `v`. Otherwise it's wrapped at the third, which is between two phrases.
+// has `v`, and it needs the third on top if it has `r`.
 const keys_columns = 36
 const answer_keys_columns = 49
+const switch_key_columns = 10
+
+// Otherwise it's wrapped at the first of these, or at the second if its first row ends in "r
+// recent".
 const keys_wrap = 28
+const wrap_after_recent = 30
 
 // What the player has chosen to look at between rounds.
 pub type Page = round | curve | aim | dots
 
-pub data App { game: Game, page: Page = :round, warning: Text = "" }
+pub data App { game: Game, page: Page = :round, span: Span = :all_rounds, warning: Text = "" }
 
 // This runs again after every key or timer, so it changes the state only inside a handler. The
 // exception is telling the game the window's size, which does nothing the second time.
@@ -83,7 +88,7 @@ pub fn show(edit app: App, reported: Window, has_cloud_arrived: Bool) {
     match app.game.phase {
       :get_ready => show_get_ready()
       :flash(cloud) => show_cloud(cloud)
-      :answer(_, cloud) if app.page is :dots and app.can_view_dots() => show_cloud(cloud)
+      :answer(_, cloud) if app.is_viewing_dots() => show_cloud(cloud)
       else => show_game(app)
     }
   })
@@ -119,6 +124,9 @@ fn handle_keys_between_rounds(edit app: App) {
     app.toggle(:curve)
   }
 
+  other_span = if app.span is :last_50 { "all" } else { "recent" }
+  if app.can_switch_span() and ui.is_pressed(:char('r'), help: other_span) { app.switch_span() }
+
   if ui.is_pressed(:char('m'), help: if app.page is :aim { "back" } else { "aim" }) {
     app.toggle(:aim)
   }
@@ -130,6 +138,25 @@ fn handle_keys_between_rounds(edit app: App) {
 
 fn App.can_view_dots(self) -> Bool {
   @game.phase is :answer(_, cloud) and cloud.window == @game.window
+}
+
+fn App.is_viewing_dots(self) -> Bool { @page is :dots and @can_view_dots() }
+
+// This is true between rounds, wherever the calibration panel is on the screen.
+fn App.can_switch_span(self) -> Bool {
+  @game.is_between_rounds() and match @page {
+    :curve => true
+    :aim => false
+    :round | :dots => @game.window.rows >= tall_rows and not @is_viewing_dots()
+  }
+}
+
+fn App.switch_span(edit self) {
+  // Nothing else changes. There are two spans, so a second switch undoes the first.
+  claim @span != old @span
+  claim identical(self, App { ..old self, span: @span })
+
+  @span = if @span is :last_50 { :all_rounds } else { :last_50 }
 }
 
 fn App.toggle(edit self, page: Page) {
@@ -152,8 +179,10 @@ fn show_cloud(shown: Cloud) {
 }
 
 fn show_game(app: App) {
-  claim before report.show(whole, session, _) {
-    whole.rounds == app.game.earlier + app.game.rounds and session.rounds == app.game.rounds
+  claim before report.show(whole, session, span) {
+    whole.rounds == app.game.earlier + app.game.rounds
+      and session.rounds == app.game.rounds
+      and span == app.span
   }
 
   claim before aim_page.show(whole) { whole.rounds == app.game.earlier + app.game.rounds }
@@ -161,18 +190,28 @@ fn show_game(app: App) {
   game = app.game
   match app.page {
     :aim => aim_page.show(game.record)
-    :curve => report.show(game.record, Record.of(game.rounds), :all_rounds)
+    :curve => report.show(game.record, Record.of(game.rounds), app.span)
     :round | :dots if game.window.rows < tall_rows => show_round(game, :fill)
     :round | :dots => {
       show_round(game, :fixed(round_rows))
-      report.show(game.record, Record.of(game.rounds), :all_rounds)
+      report.show(game.record, Record.of(game.rounds), app.span)
     }
   }
 
   if not app.warning.is_empty() { show_warning(app.warning) }
-  must_wrap = game.window.columns
-    < if app.can_view_dots() { answer_keys_columns } else { keys_columns }
-  ui.column(width: if must_wrap { :fixed(keys_wrap) } else { :auto }, () => ui.key_help())
+  ui.column(width: keys_width(app), () => ui.key_help())
+}
+
+// The library would wrap the list of keys at any word, so this ends its first row after a phrase.
+// It has as many rows for either span, so that switching doesn't resize the panel.
+fn keys_width(app: App) -> ui.Length {
+  var needed = if app.can_view_dots() { answer_keys_columns } else { keys_columns }
+  if app.can_switch_span() { needed += switch_key_columns }
+  if app.game.window.columns >= needed { return :auto }
+
+  :fixed(
+    if app.can_switch_span() and app.span is :all_rounds { wrap_after_recent } else { keys_wrap }
+  )
 }
 
 // A warning reads "Not saved: FILE: REASON". The file is the first to be left out.

@@ -916,3 +916,112 @@ test "the aim's figures agree with a player's own notes, and its shift is the be
     recent.map(noted => noted.moved_by(best)),
   )
 }
+
+const mended = repeated(10, [50, 50, 50, 65, 35])
+const overconfident_then_mended = repeated(40, [70, 30, 70, 30, 50]) + mended
+const all_misses = repeated(125, [70, 30])
+
+// Returns the screen for all rounds and the one for the last 50.
+fn both_views(rounds: [Round]) -> (Text, Text) {
+  var player = Player.new(80, 24, record: Record.of(rounds))
+  whole = player.screen()
+  recent = player.press("r")
+  expect whole.contains("r recent") and not whole.contains("Last 50")
+  expect_whole(recent, ["Last 50", "r all"])
+  expect player.press("r") == whole
+  (whole, recent)
+}
+
+// Cuts the curve out of a window of 80 by 24.
+fn curve_of(screen: Str) -> List<List<Char>> {
+  screen.lines()[round_rows + 1..22].map(line => copy line.char_list()[..46])
+}
+
+test "r shows that I've mended my ranges" {
+  (whole, recent) = both_views(overconfident_then_mended)
+  expect read_findings(whole) == Reading { headline: "You're overconfident", over: [50] }
+  expect_whole(whole, [" 70 hits against 125.0", "Mean points -36 "])
+
+  expect read_findings(recent) == Reading { headline: "Can't tell yet" }
+  expect read_explanation(recent) == "30 hits against 25.0 expected. That could be luck."
+  expect_whole(recent, [" 50%    60%       50 ", "Mean points 60 ", "◆"])
+  expect curve_of(recent) == curve_of(first_screen(record_at_fifty(6, 4)))
+  expect curve_of(recent) != curve_of(whole)
+}
+
+test "a finding that my last 50 bear out is in their view too" {
+  (rounds, reading, hits, way, mean) = each(
+    (all_misses, Reading { headline: "You're overconfident", over: [50] }, 0, "wider", -100),
+    (
+      repeated(250, [50]),
+      Reading { headline: "You're underconfident", under: [50] },
+      50,
+      "narrower",
+      100,
+    ),
+  )
+
+  (_, recent) = both_views(rounds)
+  expect read_findings(recent) == reading and recent.contains("Mean points {mean} ")
+  expect read_explanation(recent)
+    == "{hits} hits against 25.0 expected. That's unlikely to be luck, so try {way} ranges."
+}
+
+test "a level that isn't in my last 50 has no rate and no point there" {
+  at_ninety = repeated(10, [50]).map(round => Round { ..round, level: :ninety })
+  (whole, recent) = both_views(at_ninety + mended)
+  expect_whole(whole, [" 40 hits against 34.0", "Mean points 80 "])
+  expect_whole(recent, [" 30 hits against 25.0", "Mean points 60 ", " 90%      -        0 "])
+  expect columns_of('◆', whole).size == 2
+  expect columns_of('◆', recent) == columns_of('◆', whole).sorted()[..1]
+}
+
+test "both views have the same line on my aim" {
+  (whole, recent) = both_views(repeated(50, [70, 70, 70, 50, 50]))
+  expect_whole(whole, ["Can't tell yet", "You aim too low", " 100 hits against 125.0"])
+  expect_whole(recent, ["Can't tell yet", "You aim too low", " 20 hits against 25.0"])
+
+  // This lean is too slight to be found from the last 50 alone.
+  slight = repeated(10, [90, 90, 90, 30, 30])
+  expect not first_screen(Record.of(slight)).contains("You aim")
+  expect both_views(undercounts + slight).1.contains("You aim too low")
+}
+
+test "the last 50 are all my rounds if I have none, or three" {
+  (_, empty) = both_views([])
+  expect empty.contains("Can't tell yet") and not empty.contains("Mean")
+
+  (whole, recent) = both_views(repeated(3, [70]))
+  for screen in [whole, recent] {
+    expect_whole(screen, ["Can't tell yet", " 0 hits against 1.5", "Mean points -100 "])
+  }
+}
+
+test "in the smallest window, r works once c has brought up the panel" {
+  var player = Player.new(30, 10, record: Record.of(all_misses))
+  welcome = player.screen()
+  expect not welcome.contains("r recent") and player.press("r") == welcome
+  curve = player.press("c")
+  expect curve.contains("r recent") and not curve.contains("Last 50")
+  expect_whole(player.press("r"), [
+    "Last 50",
+    "You're overconfident",
+    "over 50%",
+    "◆",
+    "Mean points -100",
+  ])
+}
+
+test "r does nothing from Get ready until I lock in, and my choice outlasts the round" {
+  is_recent = each(false, true)
+  var player = Player.new(80, 24)
+  if is_recent { _ = player.press("r") }
+  expect player.press(" r").trim() == "Get ready" and (player.app.span is :last_50) == is_recent
+  flash = player.wait(get_ready_time)
+  expect flash.contains(dot) and player.press("r") == flash
+
+  question = player.wait(flash_time)
+  expect question.contains("Last 50") == is_recent and player.press("r") == question
+  expect not question.words().has("r")
+  expect player.press("\r").contains("Last 50") == is_recent
+}
