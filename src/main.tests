@@ -173,6 +173,42 @@ test "my last 50 rounds are the last in a history of the earlier form" with scen
   })
 }
 
+test "the view of my last 50 follows my play, and the next session starts on all rounds"
+    with scenarios {
+  with_machine(() => {
+    earlier = saved_session(40, [70, 30, 70, 30, 50])
+    lately = saved_session(10, [50, 50, 50, 65, 35])
+    saved = `{"sessions":{"a":` + earlier + `,"b":` + lately + `}}`
+    write_file("mended.json", saved)
+    first = start("--history mended.json")
+    press(first, "r", "Last 50")
+    press(first, " ", "enter lock in")
+    question = screen(first)
+    first.type_text("r")
+    wait(1s)
+    expect screen(first) == question and read_file("mended.json") == saved
+
+    press(first, "hhhhhhh\r", "sure of 0 to 0")
+    answer = screen(first)
+    expect answer.contains("Last 50") and answer.contains(" 29 hits against ")
+    below_heading = answer.cut_text("said    hit   rounds").1 else panic("there's no table")
+    rounds = below_heading.lines()[1..6].filter_map(row => prose(row).words().last()?.to_int())
+    expect rounds.size == 5 and rounds.sum() == 50
+
+    press(first, "m", "Earlier")
+    page = screen(first)
+    first.type_text("r")
+    wait(1s)
+    expect aim_column(page, 0).starts_with("50 29 ") and screen(first) == page
+    press(first, "m", "Points:")
+    expect screen(first) == answer and quit(first) == 0 and saved_rounds("mended.json") == 251
+
+    welcome = screen(start("--history mended.json"))
+    expect not welcome.contains("Last 50") and welcome.contains(" 70 hits against 125.")
+    expect not welcome.contains("125.0")
+  })
+}
+
 test "rounds go in the order that they were saved, even when sessions ran at the same time"
     with scenarios {
   set_time_limit(120s)

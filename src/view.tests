@@ -583,18 +583,21 @@ test "the figures on the screen agree with a player's own notes" (
     expect answer.contains(" {seen} dots. ") and answer.contains("Hit!") == noted.is_hit()
     expect answer.contains("{noted.percent}% sure of {low} to {high} ")
     expect number_after(answer, "Points: ") == noted.points()
-    expect is_mean_points(number_after(answer, "Mean points "), notes)
     expect is_mean_points(number_after(answer, ", session "), notes[earlier.size..])
+    expect_panel_figures(answer, notes)
+  }
+}
 
-    hits = notes.count(round => round.is_hit()).with_noun("hit", "hits")
-    promised = notes.sum(round => round.percent)
-    expect answer.contains(" {hits} against {promised / 100}.{promised / 10 % 10} ")
-    for level in Level.all {
-      asked = notes.filter(round => round.percent == level.percent)
-      rate = 100.0 * (F64(asked.count(round => round.is_hit())) / F64(asked.size))
-      hit = if asked.is_empty() { "-" } else { "{rate.to_fixed(0)}%" }
-      expect answer.contains(" {level.percent}%{hit.pad_start(7)}{"{asked.size}".pad_start(9)} ")
-    }
+fn expect_panel_figures(screen: Str, notes: [Noted]) {
+  expect is_mean_points(number_after(screen, "Mean points "), notes)
+  hits = notes.count(round => round.is_hit()).with_noun("hit", "hits")
+  promised = notes.sum(round => round.percent)
+  expect screen.contains(" {hits} against {promised / 100}.{promised / 10 % 10} ")
+  for level in Level.all {
+    asked = notes.filter(round => round.percent == level.percent)
+    rate = 100.0 * (F64(asked.count(round => round.is_hit())) / F64(asked.size))
+    hit = if asked.is_empty() { "-" } else { "{rate.to_fixed(0)}%" }
+    expect screen.contains(" {level.percent}%{hit.pad_start(7)}{"{asked.size}".pad_start(9)} ")
   }
 }
 
@@ -1024,4 +1027,111 @@ test "r does nothing from Get ready until I lock in, and my choice outlasts the 
   expect question.contains("Last 50") == is_recent and player.press("r") == question
   expect not question.words().has("r")
   expect player.press("\r").contains("Last 50") == is_recent
+}
+
+// These give the longest headline and a long mean. At 20 rows, a panel under the round can be
+// short enough for its headline to move into the border.
+test "every size of window names the last 50, and shows their findings and mean whole" {
+  set_time_limit(120s)
+  far_out = Round { level: :ninety, range: Range { low: 0, high: 0 }, truth: 200 }
+  too_wide = Round { level: :thirty, range: Range { low: 0, high: 200 }, truth: 100 }
+  rounds = List.filled_by(250, at => if at % 2 == 0 { far_out } else { too_wide })
+  reading = Reading { headline: "Over- and underconfident", over: [90], under: [30] }
+  record = Record.of(all_misses + rounds)
+  (has_played, warning) = each((false, ""), (true, ""), (true, long_warning))
+  for columns in 30..=80 {
+    for rows in [10, 11, 12, 15, 20, 21, 24] {
+      var player = Player.new(columns, rows, record: record)
+      if has_played {
+        _ = player.watch()
+        _ = player.press("hhhhhhh\r")
+      }
+
+      player.app.warning = warning
+      whole = player.press(if rows < 20 { "c" } else { "" })
+      recent = player.press("r")
+      for screen in [whole, recent] {
+        expect_whole(screen, [
+          "space flash",
+          if rows < 20 { "c back" } else { "c curve" },
+          "m aim",
+          "q quit",
+        ])
+        expect screen.contains("v view dots") == has_played
+        expect screen.contains(if warning.is_empty() { "◆" } else { "Not saved" })
+      }
+
+      expect read_findings(whole) == Reading { ..reading, over: [50, 90] }
+      expect read_findings(recent) == reading
+      expect whole.contains("r recent") and whole.contains(", session ") == has_played
+      expect_whole(recent, ["Last 50", "r all"])
+      notes = (rounds + player.app.game.rounds).last_items(50).map(round => Noted.of(round))
+      expect is_mean_points(number_after(recent.replace("Mean points", "Mean"), "Mean "), notes)
+    }
+  }
+}
+
+type Move = key(u8) | finish_timer | resize(columns: u8, rows: u8)
+type Moves = List<Move> where it.size <= 20
+
+// This goes by the screen alone. Only the calibration panel has a headline.
+test "r works and is listed just where the panel is between rounds, and twice undoes it" (
+  moves: Moves,
+  has_played: Bool,
+) {
+  var player = Player.new(80, 24, record: Record.of(overconfident_then_mended))
+  if has_played {
+    _ = player.watch()
+    _ = player.press("\r")
+  }
+
+  for move in moves {
+    screen = match move {
+      :key(choice) => player.press("{Char(" \rcmvr"[choice % 6])}")
+      :finish_timer => player.wait(1s)
+      :resize(columns, rows) => player.resize(columns / 4 + 30, rows / 16 + 10)
+    }
+
+    works = screen.contains("space flash") and headlines.any(words => screen.contains(words))
+    expect (screen.contains("r recent") or screen.contains("r all")) == works
+    before = copy player.app
+    runs = player.frame().runs()
+    switched = player.press("r")
+    expect (player.app.span != before.span) == works
+    expect if works {
+      switched.contains("Last 50") != screen.contains("Last 50")
+    } else {
+      switched == screen
+    }
+
+    expect player.app.game.phase == before.game.phase
+      and player.app.game.rounds == before.game.rounds
+    expect player.press("r") == screen and player.frame().runs() == runs
+  }
+}
+
+test "the last 50's figures agree with a player's own notes and the aim's page, as I play" (
+  drawn: List<Round>,
+  times: u8,
+  seed: u64,
+) {
+  var rounds = List<Round>()
+  for _ in 0..=times % 20 { rounds.extend(drawn.first_items(30)) }
+  var player = Player.new(80, 24, seed, Record.of(rounds))
+  _ = player.press("r")
+  for _ in 0..2 {
+    _ = player.watch()
+    recent = player.press("\r")
+    notes = (rounds + player.app.game.rounds).last_items(50).map(round => Noted.of(round))
+    expect_panel_figures(recent, notes)
+    expect_column(aim_column(player.press("m"), 0), notes)
+
+    whole = player.press("mr")
+    expect number_after(whole, ", session ") == number_after(recent, ", session ")
+    for words in ["You aim too low", "You aim too high"] {
+      expect whole.contains(words) == recent.contains(words)
+    }
+
+    expect player.press("r") == recent
+  }
 }

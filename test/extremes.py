@@ -38,6 +38,7 @@ with open("history.json", "w") as file:
 
 program, keyboard = start(80, 24)
 press(keyboard, b"", b"overconfident")
+press(keyboard, b"r", b"Last")
 press(keyboard, b"m", b"199950")  # the earlier rounds
 press(keyboard, b" ", b"200001")
 press(keyboard, b"\r", b"Points:")
