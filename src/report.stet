@@ -67,7 +67,7 @@ pub fn show(record: Record, session: Record, span: Span) {
 }
 
 fn Span.findings(self, record: Record) -> Findings {
-  claim before Findings.of(judged) { self is :last_50 or judged.rounds == record.rounds }
+  claim result == if self is :last_50 { Findings.of_last_50(record) } else { Findings.of(record) }
 
   // Switching never calls me anything that the view of all my rounds doesn't.
   claim result.headline().says_no_more_than(Findings.of(record).headline())
