@@ -17,6 +17,7 @@ It needs a UTF-8 terminal of at least 30 by 10. From 80 by 24, everything fits o
 | Enter | Lock in the range |
 | `v` | See the dots again after the answer, or go back |
 | `c` | Give the curve the whole window between rounds, or go back |
+| `r` | Switch the calibration panel between all your rounds and your last 50, wherever it shows between rounds |
 | `m` | Give your aim the whole window between rounds, or go back |
 | `q` | Quit |
 
@@ -24,14 +25,18 @@ It needs a UTF-8 terminal of at least 30 by 10. From 80 by 24, everything fits o
 
 **The findings.** Your whole record is judged, and so is each level on its own rounds. A level is marked "over" or "under" when luck is an unlikely explanation for it. The headline takes in all six findings: "You're overconfident", "You're underconfident", "Over- and underconfident", or "Can't tell yet" if nothing is found. The advice says where to try wider or narrower ranges.
 
+**Your last 50.** `r` shows how you're doing now. The curve, the table, the hits and the mean points are then for your last 50 rounds. A finding shows there if all your rounds have it and the last 50 alone bear it out, so it goes once you've mended your ranges.
+
 **Your aim.** Most people undercount, and then moving their ranges earns more than widening them. `m` shows a table of your last 50 rounds beside any earlier ones, and a chart of those 50 counts against the middles of your ranges. It says "You aim too low" when luck is an unlikely explanation for how your misses have split, and raising the last 50 ranges by 10% or more would have earned the most. It then gives that shift, and the mean that it would have earned. "You aim too high" is the mirror image. Either shows above the curve too, wherever the table of levels does.
 
 ## Limits
-- Over a lifetime of play, and though you look after every round, at most 1 calibrated player in 20 is ever called over- or underconfident by any headline or mark.
+- Over a lifetime of play, and though you look after every round, at most 1 calibrated player in 20 is ever called over- or underconfident by any headline or mark, in either view.
 - Apart from that, at most 1 player in 20 whose ranges leave as much doubt above as below is ever told that their aim is off.
 - The longer your record, the more misses a new lean needs: about 10 in a row at the start, and about 35 after 200,000 rounds.
 - A bias of a point or two may never be found.
-- Old rounds don't fade, so the curve and the findings on confidence cover every saved round.
+- Old rounds don't fade from the view of all rounds.
+- To keep to the 1 in 20, the last 50 never get a finding that all your rounds don't have. So after a long record, a new bias shows in their curve well before it's in their headline. Until then, a gross one gets "That could be luck, or a recent change."
+- Fifty rounds are only about ten at each level, so they bear out only a strong bias. "Can't tell yet" there doesn't mean that you're calibrated.
 - Every size of window shares one record, but small windows are easier, so compare mean points only at the same size.
 - Once this version has saved a round, earlier versions refuse the history, and leave it alone.
 - A terminal that can't confirm a flash is still allowed, so a stall there, or beyond whatever confirms it (such as mosh's server), can cut a flash short.
@@ -53,7 +58,7 @@ These proofs stop at the cloud's list of dots. Drawing them, and noticing the wi
 **The record that's judged**
 - A game's record is the rounds that were read from the history at the start, and then this session's, each once.
 - Its rounds, hits and clear hits (those that aren't on a bound) are the counts for those rounds, at each level and in all. So are its points, and their mean to the nearest point.
-- The findings and the curve are given that whole record, and not just this session's part. Each level is judged on its own hits and clear hits.
+- In the view of all rounds, the findings and the curve are given that whole record, and not just this session's part. Each level is judged on its own hits and clear hits.
 - If your belief is right, an honest range is a hit at least as often as its level says, and a clear hit at most as often. The verdict's test assumes that.
 
 These proofs stop at the figures that go in. Working out the six verdicts from them, and showing each figure in its right place, as with the session's mean, are only tested.
@@ -64,6 +69,13 @@ These proofs stop at the figures that go in. Working out the six verdicts from t
 - The advice for a level follows its own verdict, or the whole record's if it has none. It never points a way that the headline doesn't name.
 
 These proofs stop at the choice of headline and advice. Their words and the marks on the screen are only tested, and so is that each verdict keeps to its allowance.
+
+**Your last 50**
+- In this view, the curve, the table and the mean are given exactly the record's last 50 rounds (all, if there are fewer), which are those on the aim's page. The line on your aim is still given the whole record.
+- Each of its six verdicts points a way exactly when that verdict on all your rounds and on the last 50 alone both do. So its headline never names a way that the one for all rounds doesn't.
+- The switch changes which view is chosen, and nothing else.
+
+These proofs stop at the rounds and the findings that the panel works from. Showing them, where `r` works, and that pressing it twice gives the same screen are only tested.
 
 **Your aim**
 - The last 50 rounds are the record's last 50, and every other round is among the earlier ones. The rounds, hits, misses each way and points that are added up for each part are those of its rounds.
@@ -94,6 +106,7 @@ These proofs stop at the history in memory. The file, and that a save is tried b
 - The six verdicts. The limit of 1 in 20 comes from Ville's inequality, and a test adds up their exact chances over 2,000 rounds. Both follow one growing record, and leave out that sessions running at the same time each see a slightly different one.
 - The evidence on your aim. Its 1 in 20 comes from Ville's inequality too, and also follows one growing record. Tests check that each of its bets is fair, count the simulated players who are wrongly told, and check that those who guess a fifth low usually hear within 40 rounds.
 - That the aim's page keeps its finding, shift and misses in whole phrases at every size from 30 by 10.
+- That the view of your last 50 is named, and keeps its findings and its mean whole, from 30 by 10.
 - That the headline, the marks and the advice agree on the screen, and that every size of window shows the same findings.
 - That the welcome, the question and the answer show whole phrases at every size from 30 by 10.
 - The figures on the screen, which are compared with a player's own notes over generated sessions.
