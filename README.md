@@ -46,10 +46,10 @@ It needs a UTF-8 terminal of at least 30 by 10. From 80 by 24, everything fits o
 - Every dot of a cloud is inside the window, and no two are in the same place.
 - A cloud is flashed only at the window size that it was made for, and a resize that the game hears of during the flash calls the round off.
 - The question is about the cloud that was just flashed, and the answer is its number of dots.
-- No question is asked until the game hears that its cloud has reached the terminal.
+- No question is asked until its cloud is taken to have reached the terminal.
 - Only locking in ends a question or gives an answer. It adds exactly one round, with your range, and nothing changes that round or takes it back.
 
-These proofs stop at the cloud's list of dots. Drawing them, and noticing the window's size and a cloud's arrival, are only tested.
+These proofs stop at the cloud's list of dots. Drawing them, and noticing the window's size and a cloud's arrival, are only tested. Until the terminal has first replied to the game, a cloud is taken to have arrived as soon as it's sent, so a stall from the very start can cost you the flash.
 
 **The points**
 - A round's points are as given above.
@@ -57,11 +57,11 @@ These proofs stop at the cloud's list of dots. Drawing them, and noticing the wi
 
 **The record that's judged**
 - A game's record is the rounds that were read from the history at the start, and then this session's, each once.
-- Its rounds, hits and clear hits (those that aren't on a bound) are the counts for those rounds, at each level and in all. So are its points, and their mean to the nearest point.
+- Its rounds, hits and clear hits (those that aren't on a bound) are counted correctly, at each level and in all. Its total of points is right, and so is their mean, to the nearest point.
 - In the view of all rounds, the findings and the curve are given that whole record, and not just this session's part. Each level is judged on its own hits and clear hits.
 - If your belief is right, an honest range is a hit at least as often as its level says, and a clear hit at most as often. The verdict's test assumes that.
 
-These proofs stop at the figures that go in. Working out the six verdicts from them, and showing each figure in its right place, as with the session's mean, are only tested.
+These proofs stop at the figures that go in. Working out the hit rates, the hits expected and the six verdicts (one on the whole record, and one on each level) is only tested. So is showing each figure in its right place.
 
 **The findings**
 - The chances of error that the six verdicts are allowed add up to no more than 1 in 20.
@@ -72,7 +72,7 @@ These proofs stop at the choice of headline and advice. Their words and the mark
 
 **Your last 50**
 - In this view, the curve, the table and the mean are given exactly the record's last 50 rounds (all, if there are fewer), which are those on the aim's page. The line on your aim is still given the whole record.
-- Each of its six verdicts points a way exactly when that verdict on all your rounds and on the last 50 alone both do. So its headline never names a way that the one for all rounds doesn't.
+- It has a finding exactly when all your rounds have that finding, and the last 50 alone have it too. So it never calls you anything that the view of all rounds doesn't. Its advice can still differ: a level that loses its mark here gets the advice for the last 50 as a whole, which may be the opposite.
 - The switch changes which view is chosen, and nothing else.
 
 These proofs stop at the rounds and the findings that the panel works from. Showing them, where `r` works, and that pressing it twice gives the same screen are only tested.
@@ -80,7 +80,7 @@ These proofs stop at the rounds and the findings that the panel works from. Show
 **Your aim**
 - The last 50 rounds are the record's last 50, and every other round is among the earlier ones. The rounds, hits, misses each way and points that are added up for each part are those of its rounds.
 - The evidence for each way has weighed every round of the record, once and in order. For "too low", a count on your low bound is classed as a miss on the other side, and likewise for "too high".
-- The best shift earns the most of all the multiples of 5% from -50% to +100%, with bounds rounded to the nearest dot (halves up) and stopped at 200. A tie goes to the smaller shift, and then to raising.
+- The best shift would have earned the most in your last 50 rounds, of all the multiples of 5% from -50% to +100%, with bounds rounded to the nearest dot (halves up) and stopped at 200. A tie goes to the smaller shift, and then to raising.
 - Your aim is found to be off exactly when the evidence for one way is taken to be beyond luck, and the best shift is 10% or more that way.
 - A shift that's offered points the way that the finding calls for. It would have earned more than your ranges did, and both of its means are right to the nearest point.
 
@@ -100,7 +100,7 @@ These proofs stop at the history in memory. The file, and that a save is tried b
 
 ## What's only tested
 - That the dots can be seen: each is in its place, in the terminal's own colors, with nothing else on the screen. Tests count them on generated screens, and on emulated terminals with the built program.
-- That the dots show for a whole flash, even if the terminal stalls.
+- That the dots show for a whole flash, even if the terminal stalls once the welcome has appeared.
 - Noticing the window's size, also after Ctrl-Z or another stop, and if the terminal ceases to report it.
 - That the screen gives nothing away before you answer, in its text or its colors, whatever else you press.
 - The six verdicts. The limit of 1 in 20 comes from Ville's inequality, and a test adds up their exact chances over 2,000 rounds. Both follow one growing record, and leave out that sessions running at the same time each see a slightly different one.
