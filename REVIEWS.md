@@ -1,5 +1,34 @@
 # Reviews
 
+## 2027-01-06, at c4358c7
+This looked where the review below didn't. Two more bugs were found, and each takes a stall and something else. The code is the same as it was then, so that review's bug and questions still stand.
+
+Both use an 80 by 24 terminal that answers `ESC [5n` with `ESC [0n` as it reads it, and begin after the welcome has appeared. In a stall, the program's writes succeed and are held back, in order, while keys and resizes get through (`connection_is_frozen` in test/stall.py).
+
+### Bug 1: after a round is called off in a stall, I can be scored on dots that I never saw
+- **Input.** Stall the output, and press Space. After 1 s, resize to 90 by 24. After 0.3 s, press Space again. After 1 s, let the output through as far as the second "Get ready", and answer the request that's in it. Stall for 2 s more, and then let the rest through. Press Enter.
+- **Right answer.** The second cloud shows for 0.8 s once it arrives, or else its round is called off. Rule 1 in NOTES.md holds "even if I resize it or the terminal stalls".
+- **What it did.** The second cloud and the question that wipes it arrived together. The round was scored and saved with a count of 73, with no warning. This happened in 4 runs of 4. With two stalls but no called-off round, the dots showed for 0.8 s.
+- **A slow line can stand in for the second stall.** When all that was held back came through at 960 bytes a second, the whole second cloud was up for only 0.4 s, in 2 runs of 2. With no called-off round, it was 0.9 s.
+
+### Bug 2: a stall on returning from Ctrl-Z loses the rest of the flash
+- **Input.** Start the program from bash, and press Space. Press Ctrl-Z 0.15 s after the dots appear. Stall the output, type `fg` and Enter, and let the output through after 2 s. Press Enter.
+- **Right answer.** The dots show for the other 0.65 s, or else the round is called off. NOTES.md says that "the rest of a flash is shown on return", and README.md that the dots show for a whole flash "even if the terminal stalls once the welcome has appeared".
+- **What it did.** The cloud and the question arrived together, so the whole flash was 0.15 s. The round was scored and saved, with no warning. This happened in 4 runs of 4. With no stall, or one that makes the program's writes wait, the other 0.65 s were shown.
+
+### For the owner to decide
+1. **A terminal that reports too large a size loses dots, with no warning.** A serial console can be left like that after a resize. In a window of 80 by 24, run `stty rows 50 cols 160`, and play. The dots beyond the edges pile up on them, so I saw 21, 34 and 14, and was scored against 114, 128 and 69. The fault is the terminal's, but SPEC.md says "whatever the window size", and README.md's limits don't mention it.
+2. **Putting a history back during play can lose rounds, with no warning.** Play a round, move the file away, play two more, move it back over the new one, and press `q`. It exits with 0, and those two rounds are gone. Had I played one more before quitting, all would have been saved again. They were overwritten by hand, but rule 5 says that I'm told.
+3. **A round of the running session can't be deleted from the file.** If I remove one that I locked in by mistake, the next save puts it back. Changes to earlier sessions' rounds are kept.
+
+### What was tried, with nothing else found
+All of it was on the built program, under a small terminal emulator or tmux.
+- **The count:** Ctrl-Z under bash before and during a stall, several times in one flash, and with `bg`. Starting in the background. Ctrl-L, pastes, held keys and floods of keys during a flash. A confirmation that comes a byte at a time, or just after Esc. `COLUMNS`, `LINES`, `NO_COLOR` and odd `stty` modes. 40 rounds under tmux with resizes around the flash, and 240 with keys typed ahead. `v` gives the very screen that was flashed.
+- **The aim's page:** 300 histories of simulated players, with biases that change, against a separate model of the finding, the shift, both means, the table and every mark on the chart. Of 100 simulated players who mended a low aim, 29 were told "You aim too low" again, but in under 1% of all their looks.
+- **The layout:** 26,460 screens, of 7 histories at 315 sizes, on the question, the answer, the curve and the aim, in both views, with and without a failed save's warning. None had cut-off text, or lost its headline, its mean or "Last 50".
+- **The history:** unknown and repeated names, both forms in one file, and bad numbers, which are all refused and left alone. Spoiling it during play and then mending it. Removing or restoring its folder, or pointing its link elsewhere, during play. A linked folder, dangling links, names that aren't UTF-8 or have escapes, and a limit on file size. Eight sessions at once on 200,000 rounds. The version at 241e67c running alongside, which warns and exits with 1 once this one has saved.
+- **Starting:** piping the program into itself, redirected or closed input and output, and bad arguments.
+
 ## 2027-01-06, at 9989354
 One bug was found, and it takes a stall at the very start.
 
