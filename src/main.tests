@@ -8,6 +8,7 @@ import server/scenarios {
   HostProcess, becomes_true, main_host, read_file, run_command, start_command, wait, write_file,
   power_loss, set_disk_fault,
 }
+import ./connection { Connection, ctrl_z, leaves_screen }
 import ./scoring { Level }
 import ./sight { aim_column, prose, visible_dots }
 
@@ -516,6 +517,79 @@ test "however often the terminal stalls, each count is of dots that I saw for a 
   stalls: Stalls,
 ) with scenarios {
   play_through(stalls)
+}
+
+// A Connection fails the test if the round is scored on less than a whole flash.
+fn Connection.expect_scored_or_called_off(edit self) {
+  @flow(2s)
+  is_called_off = @shows("that round doesn't count")
+  expect not @shows("resized")
+  @lock_in()
+  expect @scored.size == if is_called_off { 0 } else { 1 }
+}
+
+test "a stall from the very start doesn't get me scored on dots that I never saw" with scenarios {
+  with_machine(() => {
+    var line = Connection.new()
+    line.stall(each(0s, 300ms))
+    line.press(" ")
+    line.stall(2.5s)
+    line.expect_scored_or_called_off()
+  })
+}
+
+test "the reply for a round that was called off isn't taken for the next one's" with scenarios {
+  with_machine(() => {
+    var line = Connection.new()
+    line.flow_until("space flash")
+    line.press(" ")
+    line.stall(1s)
+    line.resize(90, 24)
+    line.stall(300ms)
+    line.press(" ")
+    line.stall(1s)
+    if each(true, false) {
+      for _ in 0..2 { line.let_through("Get ready") }
+      line.stall(2s)
+    } else {
+      line.flow(30s, bytes_a_second: 960)
+    }
+
+    line.expect_scored_or_called_off()
+  })
+}
+
+test "a stall on returning from Ctrl-Z doesn't cost me the rest of the flash" with scenarios {
+  with_machine(() => {
+    var line = Connection.new()
+    line.flow_until("space flash")
+    line.press(" ")
+    line.flow_until("◉")
+    line.flow(150ms)
+    line.press(ctrl_z)
+    line.let_through(leaves_screen)
+    line.stall(2s)
+    line.expect_scored_or_called_off()
+  })
+}
+
+test "with no stall, a flash takes 0.8 s, whether or not the terminal confirms it or I press Ctrl-Z"
+    with scenarios {
+  with_machine(() => {
+    var line = Connection.new(does_reply: each(true, false))
+    keys = each("", ctrl_z)
+    for _ in 0..3 {
+      line.flow_until("space flash")
+      line.press(" ")
+      line.flow_until("◉")
+      line.flow(150ms)
+      line.press(keys)
+      line.flow_until("enter lock in")
+      line.lock_in()
+    }
+
+    expect line.scored.size == 3 and line.scored.all(time_up => 800ms <= time_up <= 830ms)
+  })
 }
 
 test "a reply that the shell took is asked for again" with scenarios {

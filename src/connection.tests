@@ -1,0 +1,114 @@
+// A terminal at the far end of a line that can stall, for tests that run the real main.
+//
+// In a stall, the program's output is held back in order, while keys and resizes get through. This
+// times each cloud by the screen alone, and checks every round that's saved against those times.
+import extra/tui
+import server/scenarios { HostProcess, read_file, start_command, wait }
+import ./sight { prose, visible_dots }
+
+const tick = 10ms
+const time_to_save = 200ms
+const history = "history.json"
+
+pub const ctrl_z = "\x1a"
+pub const leaves_screen = "\x1b[?1049l"
+
+type Dots = List<(Int, Int)>
+
+pub type Connection {
+  process: HostProcess,
+  does_reply: Bool,
+  has_replied: Bool = false,
+  pane: tui.Pane = tui.Pane.new(80, 24, 0),
+  bytes_taken: Size = 0,
+  dots: Dots = [],
+  times_up: Map<Dots, Duration> = Map(),  // for each cloud since the last round that was saved
+  pub readonly scored: List<Duration> = [],  // how long each saved round's cloud was up
+}
+
+// Starts the program. Nothing reaches the terminal until it's let through.
+pub fn Connection.new(does_reply: Bool = true) -> Connection {
+  Connection { process: start_command("--history {history}", has_terminal: true), does_reply }
+}
+
+pub fn Connection.shows(self, words: Str) -> Bool {
+  prose(@pane.frame(0).text()).contains(words)
+}
+
+// Each key takes a tick, in which nothing is let through.
+pub fn Connection.press(edit self, keys: Str) {
+  @process.type_text(keys)
+  @stall(tick)
+}
+
+// Presses Enter, and checks the round if one is saved.
+pub fn Connection.lock_in(edit self) {
+  @process.type_text("\r")
+  @stall(time_to_save)
+  if (read_file(history) else "").split_text(`"truth":`).get(@scored.size + 1) is some(saved) {
+    @check_round(saved.cut('}').0.to_int() else panic("{saved} has no count"))
+  }
+}
+
+// Once the terminal has confirmed anything, a count is of a cloud that was up for a whole flash.
+fn Connection.check_round(edit self, count: Int) {
+  time_up = @times_up.filter_map((dots, time) => if dots.size == count { time } else { none }).max()
+  if @has_replied { expect (time_up else 0s) >= 800ms }
+  @scored.push(time_up else 0s)
+  @times_up.clear()
+}
+
+pub fn Connection.resize(edit self, columns: tui.Dimension, rows: tui.Dimension) {
+  @process.resize(columns, rows)
+  @pane.resize(columns, rows)
+  @dots = visible_dots(@pane.frame(0)).keys()
+}
+
+pub fn Connection.stall(edit self, time: Duration) {
+  wait(time)
+  if not @dots.is_empty() { @times_up.get_or_insert(@dots, 0s) += time }
+}
+
+pub fn Connection.flow(edit self, time: Duration, bytes_a_second: Size? = none) {
+  for _ in 0..time / tick {
+    held = @held_back()
+    @reply(@show(held.first_items(bytes_a_second.map(rate => rate / (1s / tick)) else held.size)))
+    @stall(tick)
+  }
+}
+
+pub fn Connection.flow_until(edit self, words: Str) {
+  for _ in 0..5s / tick {
+    @reply(@show(@held_back()))
+    if @shows(words) { return }
+    @stall(tick)
+  }
+
+  panic("it didn't show {words}, but {@pane.frame(0).text()}")
+}
+
+// Lets the output through to the end of the next `text` in it, if there is one.
+pub fn Connection.let_through(edit self, text: Str) { @reply(@show(@held_back_through(text))) }
+
+fn Connection.held_back(self) -> List<u8> { copy @process.terminal_output().bytes[@bytes_taken..] }
+
+fn Connection.held_back_through(self, text: Str) -> List<u8> {
+  held = @held_back()
+  at = held.find_bytes(text) else return []
+  copy held[..at + text.size]
+}
+
+// Returns the terminal's replies.
+fn Connection.show(edit self, output: [u8]) -> Text {
+  if output.is_empty() { return "" }
+  @bytes_taken += output.size
+  replies = @pane.push(output)
+  @dots = visible_dots(@pane.frame(0)).keys()
+  replies
+}
+
+fn Connection.reply(edit self, replies: Str) {
+  if replies.is_empty() or not @does_reply { return }
+  @process.type_text(replies)
+  @has_replied = true
+}
