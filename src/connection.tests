@@ -90,6 +90,12 @@ pub fn Connection.flow_until(edit self, words: Str) {
 // Lets the output through to the end of the next `text` in it, if there is one.
 pub fn Connection.let_through(edit self, text: Str) { @reply(@show(@held_back_through(text))) }
 
+// Presses Ctrl-Z, and lets the output through while the shell has the terminal and takes its replies.
+pub fn Connection.suspend_and_lose_replies(edit self) {
+  @press(ctrl_z)
+  while @held_back().contains(leaves_screen) { _ = @show(@held_back_through(leaves_screen)) }
+}
+
 fn Connection.held_back(self) -> List<u8> { copy @process.terminal_output().bytes[@bytes_taken..] }
 
 fn Connection.held_back_through(self, text: Str) -> List<u8> {

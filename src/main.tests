@@ -1,4 +1,5 @@
 // These tests run the real main on a simulated machine, where waiting takes no time.
+import random { Rng }
 import sockets { FakeSignals }
 import system { FakeDisk, FakeEnv, FakeLog, FakeStdin, FakeStdout, Stdout }
 import tasks
@@ -589,6 +590,55 @@ test "with no stall, a flash takes 0.8 s, whether or not the terminal confirms i
     }
 
     expect line.scored.size == 3 and line.scored.all(time_up => 800ms <= time_up <= 830ms)
+  })
+}
+
+// A few ways that can matter for a stall to end partway through the output.
+const stopping_points: List<Text> = ["\x1b[5n", "\x1b[2J", "◉", leaves_screen]
+
+fn Connection.act_at_random(edit self, edit rng: Rng) {
+  match rng.below(8) {
+    0..=2 => @press(" ")
+    3 => @press(ctrl_z)
+    4 => @suspend_and_lose_replies()
+    5 => @press("\x0c")  // Ctrl-L
+    6 => @resize(78 + rng.below(3), 24)
+    else => {}
+  }
+
+  time = 100ms * rng.below(10)
+  match rng.below(6) {
+    0 => @flow(time)
+    1 => @flow(time, bytes_a_second: 960 << rng.below(4))
+    2 => @stall(time)
+    else => {
+      @let_through(stopping_points[rng.below(stopping_points.size)])
+      @stall(time)
+    }
+  }
+
+  if rng.below(3) == 0 { @lock_in() }
+}
+
+// The Connection checks each round that's saved. The keys are pressed blind.
+test "however stalls, resizes and Ctrl-Z are mixed, I'm scored only on a cloud that was up for 0.8 s" (
+  seed: u64,
+) with scenarios {
+  set_time_limit(120s)
+  with_machine(() => {
+    var line = Connection.new(), rng = random.new(seed)
+    if rng.below(2) == 0 { line.flow_until("space flash") }
+    for _ in 0..40 { line.act_at_random(edit rng) }
+
+    // Once the line is well again, the game is too.
+    line.flow(2s)
+    line.lock_in()
+    line.flow_until("space flash")
+    rounds_before = line.scored.size
+    line.press(" ")
+    line.flow_until("enter lock in")
+    line.lock_in()
+    expect line.scored.size == rounds_before + 1 and line.scored[rounds_before] <= 1s
   })
 }
 
