@@ -22,7 +22,7 @@ pub type Connection {
   pane: tui.Pane = tui.Pane.new(80, 24, 0),
   bytes_taken: Size = 0,
   dots: Dots = [],
-  times_up: Map<Dots, Duration> = Map(),  // for each cloud since the last round that was saved
+  times_up: Map<Dots, Duration> = Map(),     // for each cloud since the last round that was saved
   pub readonly scored: List<Duration> = [],  // how long each saved round's cloud was up
 }
 
@@ -31,9 +31,7 @@ pub fn Connection.new(does_reply: Bool = true) -> Connection {
   Connection { process: start_command("--history {history}", has_terminal: true), does_reply }
 }
 
-pub fn Connection.shows(self, words: Str) -> Bool {
-  prose(@pane.frame(0).text()).contains(words)
-}
+pub fn Connection.shows(self, words: Str) -> Bool { prose(@pane.frame(0).text()).contains(words) }
 
 // Each key takes a tick, in which nothing is let through.
 pub fn Connection.press(edit self, keys: Str) {
@@ -90,7 +88,8 @@ pub fn Connection.flow_until(edit self, words: Str) {
 // Lets the output through to the end of the next `text` in it, if there is one.
 pub fn Connection.let_through(edit self, text: Str) { @reply(@show(@held_back_through(text))) }
 
-// Presses Ctrl-Z, and lets the output through while the shell has the terminal and takes its replies.
+// Presses Ctrl-Z, and lets the output through while the shell has the terminal and takes its
+// replies.
 pub fn Connection.suspend_and_lose_replies(edit self) {
   @press(ctrl_z)
   while @held_back().contains(leaves_screen) { _ = @show(@held_back_through(leaves_screen)) }

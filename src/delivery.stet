@@ -1,8 +1,10 @@
-// Finds out when a cloud has reached the terminal, so that its flash can be timed from then.
+// Finds out how long a cloud has been up on the terminal, so that its flash can be timed by that.
 //
 // The library's timers run on while a terminal takes no output, and it skips the frames that it
 // can't send. Even a frame that was sent may be waiting on a frozen connection. So a request for
 // the terminal's status is sent behind the cloud, and the reply shows that the cloud is there.
+// It counts as up from then until the next frame or Ctrl-Z, since either may clear the screen just
+// before a stall.
 import screen_io { ScreenIo }
 import tasks
 
@@ -10,54 +12,72 @@ const status_request = "\x1b[5n"
 const status_reply = "\x1b[0n"
 
 // How far the cloud that's being flashed has got.
-type Stage = no_cloud | unsent | sending | sent | arrived
+type Stage = no_cloud | unsent | sending | sent | up(since: MonotonicTime)
 
 // The first frame has a request too. A terminal that has never replied isn't waited for, and a
 // cloud is then taken to have arrived once it's sent.
 pub type Tracker {
   stage: Stage = :no_cloud,
+  time_up_before: Duration = 0s,  // This leaves out the time since the cloud last arrived.
   has_asked: Bool = false,
   has_replied: Bool = false,
   recent_input: List<u8> = [],  // This may be the start of a reply.
   on_arrival: tasks.Notify,
 }
 
-pub shared port Delivery = Tracker { follow_flash, start_frame, finish_frame, hear }
+pub shared port Delivery = Tracker { follow_flash, take_down, start_frame, finish_frame, hear }
 
 pub fn Tracker.new(on_arrival: tasks.Notify) -> Tracker { Tracker { on_arrival } }
 
-// Call this with each run of the view. It returns whether the cloud of the flash has arrived.
-pub fn Tracker.follow_flash(edit self, is_flashing: Bool) -> Bool {
-  if not is_flashing { @stage = :no_cloud } else if @stage is :no_cloud { @stage = :unsent }
-  @stage is :arrived
+// Call this with each run of the view. It returns how long the latest cloud has been up.
+pub fn Tracker.follow_flash(edit self, is_flashing: Bool, now: MonotonicTime) -> Duration {
+  if not is_flashing {
+    @take_down(now)
+    @stage = :no_cloud
+  } else if @stage is :no_cloud {
+    @stage = :unsent
+    @time_up_before = 0s
+  }
+
+  @time_up(now)
 }
 
-// Returns what to send behind the frame. A cloud that's drawn again is asked about again, since the
-// shell gets any reply that comes while the program is stopped.
-fn Tracker.start_frame(edit self) -> Text {
-  if @stage is :unsent | :sent { @stage = :sending }
+fn Tracker.time_up(self, now: MonotonicTime) -> Duration {
+  if @stage is :up(since) { @time_up_before + (now - since) } else { @time_up_before }
+}
+
+// Stops the cloud's time until it has been sent again, and has arrived.
+fn Tracker.take_down(edit self, now: MonotonicTime) {
+  @time_up_before = @time_up(now)
+  if @stage is not :no_cloud { @stage = :unsent }
+}
+
+// Returns what to send behind the frame.
+fn Tracker.start_frame(edit self, now: MonotonicTime) -> Text {
+  @take_down(now)
+  if @stage is :unsent { @stage = :sending }
   is_first = not replace(edit @has_asked, true)
   if is_first or @stage is :sending { status_request } else { "" }
 }
 
-fn Tracker.finish_frame(edit self) {
+fn Tracker.finish_frame(edit self, now: MonotonicTime) {
   if @stage is not :sending { return }
-  if @has_replied { @stage = :sent } else { @arrive() }
+  if @has_replied { @stage = :sent } else { @arrive(now) }
 }
 
 // A reply may be read before the write that asked for it has returned.
-fn Tracker.hear(edit self, input: [u8]) {
+fn Tracker.hear(edit self, input: [u8], now: MonotonicTime) {
   @recent_input.extend(input)
   if @recent_input.contains(status_reply) {
     @has_replied = true
-    if @stage is :sending | :sent { @arrive() }
+    if @stage is :sending | :sent { @arrive(now) }
   }
 
   @recent_input = copy @recent_input.last_items(status_reply.size - 1)
 }
 
-fn Tracker.arrive(edit self) {
-  @stage = :arrived
+fn Tracker.arrive(edit self, now: MonotonicTime) {
+  @stage = :up(now)
   @on_arrival.wake_all()
 }
 
@@ -65,17 +85,22 @@ fn Tracker.arrive(edit self) {
 pub data TrackedScreen {}
 
 pub TrackedScreen is ScreenIo {
-  forward size, palette, is_full_screen, hold, release, write, wait_for_resize, suspend
+  forward size, palette, is_full_screen, hold, release, write, wait_for_resize
+
+  fn suspend(self) -> ScreenIo.suspend {
+    Delivery.take_down(Clock.monotonic())
+    ScreenIo.suspend()
+  }
 
   fn draw(self, text: Str) -> ScreenIo.draw {
-    outcome = ScreenIo.draw(text + Delivery.start_frame())
-    if outcome is :done { Delivery.finish_frame() }
+    outcome = ScreenIo.draw(text + Delivery.start_frame(Clock.monotonic()))
+    if outcome is :done { Delivery.finish_frame(Clock.monotonic()) }
     outcome
   }
 
   fn read(self, max_bytes: Size) -> ScreenIo.read {
     outcome = ScreenIo.read(max_bytes)
-    if outcome is :bytes(input) { Delivery.hear(input) }
+    if outcome is :bytes(input) { Delivery.hear(input, Clock.monotonic()) }
     outcome
   }
 }

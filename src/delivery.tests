@@ -1,47 +1,69 @@
+fn at(time: Duration) -> MonotonicTime { MonotonicTime.distant_past() + time }
+
 // Returns the tracker of a terminal that has replied to the first frame.
 fn answering() -> Tracker {
   var tracker = Tracker.new(tasks.Notify.new())
-  expect tracker.send_frame() == status_request
-  tracker.hear(status_reply)
+  expect tracker.send_frame(0s) == status_request
+  tracker.hear(status_reply, at(0s))
   tracker
 }
 
-fn Tracker.send_frame(edit self) -> Text {
-  request = @start_frame()
-  @finish_frame()
+fn Tracker.send_frame(edit self, time: Duration) -> Text {
+  request = @start_frame(at(time))
+  @finish_frame(at(time))
   request
 }
 
+// Returns how long the cloud has been up.
+fn Tracker.flash(edit self, time: Duration) -> Duration { @follow_flash(true, at(time)) }
+
 test "a reply is heard among keys, wherever it's split" {
   var tracker = answering()
-  expect not tracker.follow_flash(true) and tracker.send_frame() == status_request
-  tracker.hear("\x1b[An0")
+  expect tracker.flash(0s) == 0s and tracker.send_frame(0s) == status_request
+  tracker.hear("\x1b[An0", at(0s))
   cut = each(0..status_reply.size)
-  tracker.hear("a" + status_reply[..cut])
-  expect not tracker.follow_flash(true)
+  tracker.hear("a" + status_reply[..cut], at(0s))
+  expect tracker.flash(1s) == 0s
 
-  tracker.hear(status_reply[cut..] + "k")
-  expect tracker.follow_flash(true)
+  tracker.hear(status_reply[cut..] + "k", at(1s))
+  expect tracker.flash(2s) == 1s
 }
 
-test "each flash needs a reply of its own, and a redraw doesn't start it again" {
+test "each flash needs a reply of its own" {
   var tracker = answering()
-  for _ in 0..2 {
-    expect not tracker.follow_flash(false) and tracker.send_frame() == ""
-    expect not tracker.follow_flash(true) and tracker.send_frame() == status_request
-    tracker.hear("a")
-    expect not tracker.follow_flash(true)
+  for start in [0s, 10s] {
+    _ = tracker.follow_flash(false, at(start))
+    expect tracker.send_frame(start) == ""
+    expect tracker.flash(start) == 0s and tracker.send_frame(start) == status_request
+    tracker.hear("a", at(start))
+    expect tracker.flash(start + 1s) == 0s
 
-    tracker.hear(status_reply)
-    expect tracker.send_frame() == "" and tracker.follow_flash(true)
+    tracker.hear(status_reply, at(start + 1s))
+    expect tracker.flash(start + 2s) == 1s
   }
+}
+
+test "a redraw or Ctrl-Z stops a cloud's time until the next reply, and doesn't start it again" {
+  var tracker = answering()
+  expect tracker.flash(0s) == 0s and tracker.send_frame(0s) == status_request
+  tracker.hear(status_reply, at(0s))
+  if each(true, false) {
+    tracker.take_down(at(150ms))
+    expect tracker.send_frame(1s) == status_request
+  } else {
+    expect tracker.send_frame(150ms) == status_request
+  }
+
+  expect tracker.flash(2s) == 150ms
+  tracker.hear(status_reply, at(2s))
+  expect tracker.flash(2.5s) == 650ms
 }
 
 test "a frame or a reply from before the flash isn't taken for the cloud" {
   var tracker = Tracker.new(tasks.Notify.new())
-  _ = tracker.start_frame()
-  _ = tracker.follow_flash(true)
-  tracker.finish_frame()
-  if each(true, false) { tracker.hear(status_reply) }
-  expect not tracker.follow_flash(true)
+  _ = tracker.start_frame(at(0s))
+  _ = tracker.flash(0s)
+  tracker.finish_frame(at(0s))
+  if each(true, false) { tracker.hear(status_reply, at(0s)) }
+  expect tracker.flash(1s) == 0s
 }

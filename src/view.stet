@@ -68,10 +68,10 @@ pub data App { game: Game, page: Page = :round, span: Span = :all_rounds, warnin
 //
 // `reported` is the size that the terminal gives at this moment. The library's own can be too
 // large, since it may run a timer before it hears of a resize, and it assumes 80 by 24 if there's
-// no size.
-pub fn show(edit app: App, reported: Window, has_cloud_arrived: Bool) {
-  // No question is asked about a cloud that hasn't reached the terminal.
-  claim if not has_cloud_arrived { Game.end_flash never called }
+// no size. `time_up` is how long the latest cloud has been up on the terminal.
+pub fn show(edit app: App, reported: Window, time_up: Duration) {
+  // No question is asked about a cloud that hasn't been up for a whole flash.
+  claim if time_up < 800ms { Game.end_flash never called }
 
   // Game's claims are about its methods, so they'd all hold if a key started a new game.
   claim app.game.earlier == old app.game.earlier
@@ -84,7 +84,7 @@ pub fn show(edit app: App, reported: Window, has_cloud_arrived: Bool) {
       rows: min(rows, reported.rows),
     })
 
-    handle_events(edit app, has_cloud_arrived)
+    handle_events(edit app, time_up)
     match app.game.phase {
       :get_ready => show_get_ready()
       :flash(cloud) => show_cloud(cloud)
@@ -95,14 +95,12 @@ pub fn show(edit app: App, reported: Window, has_cloud_arrived: Bool) {
 }
 
 // Space starts a round and Enter ends one, so holding down either can't play rounds unseen.
-fn handle_events(edit app: App, has_cloud_arrived: Bool) {
+fn handle_events(edit app: App, time_up: Duration) {
+  // This comes first, since `time_up` says nothing of a flash that starts below.
+  time_flash(edit app.game, time_up)
   if app.game.is_between_rounds() { handle_keys_between_rounds(edit app) }
   edit game = app.game
   if game.phase is :get_ready and ui.after("get ready", get_ready_time) { game.start_flash() }
-  if game.phase is :flash(_) and has_cloud_arrived and ui.after("flash", flash_time) {
-    game.end_flash()
-  }
-
   if game.phase is :guess(_) {
     for nudge in nudges {
       if ui.is_pressed(nudge.key) { game.nudge(nudge.low, nudge.high) }
@@ -112,6 +110,14 @@ fn handle_events(edit app: App, has_cloud_arrived: Bool) {
   }
 
   if ui.is_pressed(:char('q'), help: "quit") { ui.quit() }
+}
+
+// The timer runs on while the cloud is down, so it only says when to look again.
+fn time_flash(edit game: Game, time_up: Duration) {
+  time_left = flash_time - time_up
+  if game.phase is :flash(_) and ui.every("flash", time_left) and time_left <= 0s {
+    game.end_flash()
+  }
 }
 
 fn handle_keys_between_rounds(edit app: App) {

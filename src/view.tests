@@ -2,8 +2,8 @@ import ./samples { Changes, Results, record_from, record_with_hits, repeated, re
 import ./scoring { Level, Range }
 import ./sight { aim_column, prose, recent_misses, visible_dots }
 
-// Runs the view with no terminal.
-type Player { app: App, session: ui.Session, window: Window }
+// Runs the view with no terminal. A cloud is up from the moment that it's drawn.
+type Player { app: App, session: ui.Session, window: Window, time_up: Duration = 0s }
 
 fn Player.new(columns: Int, rows: Int, seed: u64 = 1, record: Record = Record.new()) -> Player {
   Player {
@@ -15,9 +15,9 @@ fn Player.new(columns: Int, rows: Int, seed: u64 = 1, record: Record = Record.ne
 
 fn Player.frame(edit self) -> tui.Frame {
   edit app = @app
-  window = @window
+  (window, time_up) = (@window, @time_up)
   @session.render((edit provider) => with ui.View = edit provider {
-    show(edit app, window, has_cloud_arrived: true)
+    show(edit app, window, time_up)
   })
 }
 
@@ -32,6 +32,8 @@ fn Player.press(edit self, keys: Str) -> Text {
 
 fn Player.wait(edit self, time: Duration) -> Text {
   @session.advance(time)
+  if @app.game.phase is :get_ready { @time_up = 0s }
+  if @app.game.phase is :flash(_) { @time_up += time }
   @screen()
 }
 
