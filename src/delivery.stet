@@ -15,19 +15,27 @@ const status_reply = "\x1b[0n"
 type Stage = no_cloud | unsent | sending | sent | up(since: MonotonicTime)
 
 // The first frame has a request too. A terminal that has never replied isn't waited for, and a
-// cloud is then taken to have arrived once it's sent.
+// cloud is then taken to have arrived once it's sent. Its first reply shows that it could have
+// confirmed that cloud and hadn't, so the time that was taken on trust no longer counts.
 pub type Tracker {
   stage: Stage = :no_cloud,
   time_up_before: Duration = 0s,  // This leaves out the time since the cloud last arrived.
   has_asked: Bool = false,
   has_replied: Bool = false,
   recent_input: List<u8> = [],  // This may be the start of a reply.
-  on_arrival: tasks.Notify,
+  on_change: tasks.Notify,
 }
 
-pub shared port Delivery = Tracker { follow_flash, take_down, start_frame, finish_frame, hear }
+pub shared port Delivery = Tracker {
+  follow_flash,
+  take_down,
+  ask_again,
+  start_frame,
+  finish_frame,
+  hear,
+}
 
-pub fn Tracker.new(on_arrival: tasks.Notify) -> Tracker { Tracker { on_arrival } }
+pub fn Tracker.new(on_change: tasks.Notify) -> Tracker { Tracker { on_change } }
 
 // Call this with each run of the view. It returns how long the latest cloud has been up.
 pub fn Tracker.follow_flash(edit self, is_flashing: Bool, now: MonotonicTime) -> Duration {
@@ -52,6 +60,11 @@ fn Tracker.take_down(edit self, now: MonotonicTime) {
   if @stage is not :no_cloud { @stage = :unsent }
 }
 
+// The shell gets any reply that comes while the program is stopped, and that may be the first.
+fn Tracker.ask_again(edit self) {
+  if not @has_replied { @has_asked = false }
+}
+
 // Returns what to send behind the frame.
 fn Tracker.start_frame(edit self, now: MonotonicTime) -> Text {
   @take_down(now)
@@ -69,26 +82,40 @@ fn Tracker.finish_frame(edit self, now: MonotonicTime) {
 fn Tracker.hear(edit self, input: [u8], now: MonotonicTime) {
   @recent_input.extend(input)
   if @recent_input.contains(status_reply) {
-    @has_replied = true
+    if not replace(edit @has_replied, true) { @withdraw_trust() }
     if @stage is :sending | :sent { @arrive(now) }
   }
 
   @recent_input = copy @recent_input.last_items(status_reply.size - 1)
 }
 
+fn Tracker.withdraw_trust(edit self) {
+  @time_up_before = 0s
+  if @stage is :up(_) { @stage = :sent }
+  @on_change.wake_all()
+}
+
 fn Tracker.arrive(edit self, now: MonotonicTime) {
   @stage = :up(now)
-  @on_arrival.wake_all()
+  @on_change.wake_all()
 }
 
 // Passes everything on to the real screen, and tells Delivery of it. The library ignores a reply.
 pub data TrackedScreen {}
 
 pub TrackedScreen is ScreenIo {
-  forward size, palette, is_full_screen, hold, release, write, wait_for_resize
+  forward size, palette, is_full_screen, hold, release, write
+
+  // This also returns after a stop that wasn't by Ctrl-Z.
+  fn wait_for_resize(self) -> ScreenIo.wait_for_resize {
+    outcome = ScreenIo.wait_for_resize()
+    if outcome is :resized { Delivery.ask_again() }
+    outcome
+  }
 
   fn suspend(self) -> ScreenIo.suspend {
     Delivery.take_down(Clock.monotonic())
+    Delivery.ask_again()
     ScreenIo.suspend()
   }
 

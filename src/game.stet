@@ -17,8 +17,9 @@ pub type Phase =
   | flash(Cloud)
   | guess(Question)
   | answer(Round, Cloud)
-  | too_small   // The window had no room for a cloud.
-  | called_off  // The window was resized during the flash.
+  | too_small    // The window had no room for a cloud.
+  | called_off   // The window was resized during the flash.
+  | unconfirmed  // The question was withdrawn, as its cloud may not have been seen.
 
 // `record` covers the `earlier` sessions too, and `rounds` only this one.
 pub type Game {
@@ -43,12 +44,12 @@ pub type Game {
   // Only locking in adds a round, and nothing changes one or takes it back.
   claim every method except [lock_in] { @rounds == old @rounds }
 
-  // Nothing else gives an answer, or gets out of a question.
+  // Nothing else gives an answer, or gets out of a question that isn't withdrawn.
   claim every method except [lock_in] {
     if @phase is :answer(_, _) { @phase == old @phase }
   }
 
-  claim every method except [lock_in] {
+  claim every method except [lock_in, withdraw_question] {
     if old @phase is :guess(before) {
       @phase is :guess(after) and after.cloud == before.cloud and after.level == before.level
     }
@@ -73,7 +74,7 @@ pub fn Game.new(record: Record, seed: u64) -> Game {
 }
 
 pub fn Game.is_between_rounds(self) -> Bool {
-  @phase is :welcome | :answer(_, _) | :too_small | :called_off
+  @phase is :welcome | :answer(_, _) | :too_small | :called_off | :unconfirmed
 }
 
 // A terminal may cut or rewrap what's on it as it's resized, so nobody knows which dots were seen.
@@ -114,6 +115,16 @@ pub fn Game.end_flash(edit self) {
 
   :flash(cloud) = copy @phase else return
   @phase = :guess(Question { level: @next_level(), range: starting_range, cloud })
+}
+
+// The question's level goes back among those to come.
+pub fn Game.withdraw_question(edit self) {
+  claim @phase == if old @phase is :guess(_) { :unconfirmed } else { old @phase }
+
+  :guess(question) = @phase else return
+  @levels_to_come.push(question.level)
+  @rng.shuffle(edit @levels_to_come)
+  @phase = :unconfirmed
 }
 
 // Levels are dealt like cards, so that every point of the curve fills in at the same pace.

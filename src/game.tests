@@ -74,6 +74,24 @@ test "each level comes up once in five rounds" {
   }
 }
 
+test "a question that's withdrawn isn't scored, and its level still comes up once in five rounds" {
+  var game = new_game()
+  withdrawn_before = each(0..5)
+  for played in 0..5 {
+    if played == withdrawn_before {
+      game.ask()
+      game.withdraw_question()
+      game.lock_in()
+      expect game.phase is :unconfirmed and game.rounds.size == played
+    }
+
+    game.ask()
+    game.lock_in()
+  }
+
+  expect Level.all.all(level => game.record.tally(level).rounds == 1)
+}
+
 test "bounds push each other, meet in the middle, and stop at the ends" {
   range = Range { low: 40, high: 44 }
   expect nudged(range, 10, 0) == Range { low: 50, high: 50 }

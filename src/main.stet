@@ -85,10 +85,10 @@ fn reported_window() -> Window {
 
 // Takes over the terminal, runs the view until it ends, and then puts the terminal back.
 fn run_on_screen(edit state: State, path: Path) -> ui.Ending {
-  on_arrival = tasks.Notify.new()
-  options = ui.Options { uses_mouse: false, redraw_on: on_arrival }
+  on_change = tasks.Notify.new()
+  options = ui.Options { uses_mouse: false, redraw_on: on_change }
   (ending, received) = terminal.full_screen(time_to_stop, screen => with ScreenIo = screen.io() {
-    with Delivery = Tracker.new(on_arrival), ScreenIo = TrackedScreen {} {
+    with Delivery = Tracker.new(on_change), ScreenIo = TrackedScreen {} {
       ui.run(edit state, options, (edit draft, edit provider) => with ui.View = edit provider {
         time_up = Delivery.follow_flash(draft.app.game.phase is :flash(_), Clock.monotonic())
         view.show(edit draft.app, reported_window(), time_up)

@@ -539,6 +539,34 @@ test "a stall from the very start doesn't get me scored on dots that I never saw
   })
 }
 
+test "a first confirmation leaves a round that I've locked in, and gives a flash its whole time"
+    with scenarios {
+  with_machine(() => {
+    var line = Connection.new()
+    line.press(" ")
+    line.stall(2s)
+    line.lock_in()
+    line.press(" ")
+    line.stall(1.2s)
+    line.flow_until("enter lock in")
+    line.lock_in()
+    expect line.scored.size == 2
+  })
+}
+
+test "a round is called off even if the shell took the terminal's first confirmations"
+    with scenarios {
+  with_machine(() => {
+    var line = Connection.new()
+    line.press(" ")
+    line.stall(2s)
+    line.suspend_and_lose_replies()
+    line.flow_until("didn't confirm the flash in time")
+    line.lock_in()
+    expect line.scored.is_empty()
+  })
+}
+
 test "the reply for a round that was called off isn't taken for the next one's" with scenarios {
   with_machine(() => {
     var line = Connection.new()

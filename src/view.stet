@@ -64,14 +64,19 @@ pub type Page = round | curve | aim | dots
 pub data App { game: Game, page: Page = :round, span: Span = :all_rounds, warning: Text = "" }
 
 // This runs again after every key or timer, so it changes the state only inside a handler. The
-// exception is telling the game the window's size, which does nothing the second time.
+// exceptions are telling the game the window's size and withdrawing a question, which do nothing
+// the second time.
 //
 // `reported` is the size that the terminal gives at this moment. The library's own can be too
 // large, since it may run a timer before it hears of a resize, and it assumes 80 by 24 if there's
 // no size. `time_up` is how long the latest cloud has been up on the terminal.
 pub fn show(edit app: App, reported: Window, time_up: Duration) {
-  // No question is asked about a cloud that hasn't been up for a whole flash.
+  // No question is asked or scored on a cloud that hasn't been up for a whole flash.
   claim if time_up < 800ms { Game.end_flash never called }
+  claim if time_up < 800ms { app.game.rounds == old app.game.rounds }
+
+  // Nothing else gets me out of a question.
+  claim if time_up >= 800ms { Game.withdraw_question never called }
 
   // Game's claims are about its methods, so they'd all hold if a key started a new game.
   claim app.game.earlier == old app.game.earlier
@@ -112,12 +117,16 @@ fn handle_events(edit app: App, time_up: Duration) {
   if ui.is_pressed(:char('q'), help: "quit") { ui.quit() }
 }
 
-// The timer runs on while the cloud is down, so it only says when to look again.
 fn time_flash(edit game: Game, time_up: Duration) {
   time_left = flash_time - time_up
+
+  // The timer runs on while the cloud is down, so it only says when to look again.
   if game.phase is :flash(_) and ui.every("flash", time_left) and time_left <= 0s {
     game.end_flash()
   }
+
+  // Time that was taken on trust can be taken back after the flash has ended.
+  if game.phase is :guess(_) and time_left > 0s { game.withdraw_question() }
 }
 
 fn handle_keys_between_rounds(edit app: App) {
@@ -244,6 +253,8 @@ fn show_round(game: Game, height: ui.Length) {
       "Too small for a cloud. Make the window at least {patterns.min_columns} by {patterns.min_rows}."
     )
     :called_off => ui.text("The window was resized during the flash, so that round doesn't count.")
+    :unconfirmed =>
+      ui.text("The terminal didn't confirm the flash in time, so that round doesn't count.")
     :get_ready | :flash(_) => {}
   })
 }

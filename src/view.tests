@@ -120,6 +120,19 @@ test "a resize during the flash is explained" {
   expect player.resize(80, 23).contains("that round doesn't count")
 }
 
+test "a question is withdrawn, with its reason, if its cloud's time is taken back" {
+  (columns, rows) = each((80, 24), (30, 10))
+  var player = Player.new(columns, rows)
+  _ = player.watch()
+  player.time_up = 0s
+  expect prose(player.press("\r"))
+    .contains("The terminal didn't confirm the flash in time, so that round doesn't count.")
+  expect player.app.game.rounds.is_empty()
+
+  seen = player.watch()
+  expect player.press("\r").contains("{seen} dots.")
+}
+
 test "a cloud fits the terminal, even before the library has heard of a resize" {
   var player = Player.new(80, 24)
   (columns, rows) = each((30, 10), (200, 60))
