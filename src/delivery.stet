@@ -20,6 +20,9 @@ type Stage = no_cloud | unsent | sending | sent | up(since: MonotonicTime)
 pub type Tracker {
   stage: Stage = :no_cloud,
   time_up_before: Duration = 0s,  // This leaves out the time since the cloud last arrived.
+  requests: Size = 0,
+  replies: Size = 0,
+  cloud_request: Size = 0,  // the number of the first request behind the cloud's latest frame
   has_asked: Bool = false,
   has_replied: Bool = false,
   recent_input: List<u8> = [],  // This may be the start of a reply.
@@ -68,9 +71,18 @@ fn Tracker.ask_again(edit self) {
 // Returns what to send behind the frame.
 fn Tracker.start_frame(edit self, now: MonotonicTime) -> Text {
   @take_down(now)
-  if @stage is :unsent { @stage = :sending }
-  is_first = not replace(edit @has_asked, true)
-  if is_first or @stage is :sending { status_request } else { "" }
+  if @stage is :unsent {
+    @stage = :sending
+    @cloud_request = @requests + 1
+  }
+
+  if @stage is :sending or not @has_asked { @ask() } else { "" }
+}
+
+fn Tracker.ask(edit self) -> Text {
+  @has_asked = true
+  @requests += 1
+  status_request
 }
 
 fn Tracker.finish_frame(edit self, now: MonotonicTime) {
@@ -78,15 +90,33 @@ fn Tracker.finish_frame(edit self, now: MonotonicTime) {
   if @has_replied { @stage = :sent } else { @arrive(now) }
 }
 
-// A reply may be read before the write that asked for it has returned.
-fn Tracker.hear(edit self, input: [u8], now: MonotonicTime) {
-  @recent_input.extend(input)
-  if @recent_input.contains(status_reply) {
-    if not replace(edit @has_replied, true) { @withdraw_trust() }
-    if @stage is :sending | :sent { @arrive(now) }
+// Returns what to send in answer. A reply may be read before the write that asked for it returns.
+//
+// Replies are all alike, so the cloud has arrived only once there are too many for the requests
+// ahead of it. Some of those may have been lost to the shell, which can't be told from their being
+// late. So until there are enough, each reply is met with another request.
+fn Tracker.hear(edit self, input: [u8], now: MonotonicTime) -> Text {
+  heard = @count_replies(input)
+  if heard == 0 { return "" }
+  if not replace(edit @has_replied, true) { @withdraw_trust() }
+
+  // Any more than were asked for are left over from another program.
+  @replies = min(@replies + heard, @requests)
+  if @stage is not (:sending | :sent) { return "" }
+  if @replies < @cloud_request { return @ask() }
+  @arrive(now)
+  ""
+}
+
+fn Tracker.count_replies(edit self, input: [u8]) -> Size {
+  var count = 0
+  for byte in input {
+    @recent_input.push(byte)
+    if @recent_input.ends_with(status_reply) { count += 1 }
   }
 
   @recent_input = copy @recent_input.last_items(status_reply.size - 1)
+  count
 }
 
 fn Tracker.withdraw_trust(edit self) {
@@ -127,7 +157,11 @@ pub TrackedScreen is ScreenIo {
 
   fn read(self, max_bytes: Size) -> ScreenIo.read {
     outcome = ScreenIo.read(max_bytes)
-    if outcome is :bytes(input) { Delivery.hear(input, Clock.monotonic()) }
+    :bytes(input) = outcome else return outcome
+    request = Delivery.hear(input, Clock.monotonic())
+
+    // The library cancels a read whenever a timer is due.
+    if not request.is_empty() { _ = tasks.uncanceled(forever, () => ScreenIo.draw(request)) }
     outcome
   }
 }

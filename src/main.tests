@@ -689,7 +689,21 @@ test "a reply that the shell took is asked for again" with scenarios {
     }
 
     expect becomes_true(5s, () => process.terminal_output().count("\x1b[5n") == 3)
+    process.type_text(player.catch_up(process.terminal_output().bytes))
+
+    // That could have been the first reply, only late.
+    expect becomes_true(5s, () => process.terminal_output().count("\x1b[5n") == 4)
     press(process, player.catch_up(process.terminal_output().bytes), "enter lock in")
+  })
+}
+
+test "I can quit while a lost confirmation keeps the dots up" with scenarios {
+  with_machine(() => {
+    process = start()
+    process.type_text("\x1b[0n")
+    press(process, " ", "◉")
+    wait(10s)
+    expect screen(process).contains("◉") and quit(process) == 0 and saved_rounds() == 0
   })
 }
 
