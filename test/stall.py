@@ -1,5 +1,5 @@
 #!/usr/bin/env python3
-"""Plays a round of the built program, $PROGRAM, on a terminal that stalls before the flash."""
+"""Plays the built program, $PROGRAM, on a terminal that stalls before the flash."""
 import fcntl
 import json
 import os
@@ -82,7 +82,32 @@ def check(stall, answers):
     return seen == played["truth"] and seconds >= 0.8
 
 
+def stall_from_the_start_costs_no_flash():
+    history = "from-the-start.json"
+    terminal = Terminal(history, answers=True)
+    try:
+        # This waits for it to start, and leaves the welcome unread.
+        assert select.select([terminal.keyboard], [], [], 30)[0]
+        connection_is_frozen(terminal)
+        resumed = time.monotonic()
+        output = terminal.press(b"", b"lock in")
+
+        # On a busy machine, the flash may still be on when the stall ends.
+        if time.monotonic() - resumed >= 0.8:
+            return True
+        if b"doesn't count" not in output:
+            terminal.press(b"", b"doesn't count")
+        terminal.press(b"\rq", b"\x1b[?1049l")
+        assert terminal.program.wait(30) == 0
+    finally:
+        terminal.program.kill()
+        terminal.program.wait()
+
+    return not os.path.exists(history)
+
+
 assert all([
+    stall_from_the_start_costs_no_flash(),
     check(output_is_stopped, answers=False),
     check(output_is_stopped, answers=True),
     check(connection_is_frozen, answers=True),

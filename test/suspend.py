@@ -20,6 +20,8 @@ DOT = "◉".encode()
 CTRL_Z = b"\x1a"
 LEAVES_SCREEN = b"\x1b[?1049l"
 QUESTION = b"% sure"
+STATUS_REQUEST = b"\x1b[5n"
+STATUS_REPLY = b"\x1b[0n"
 
 # This is longer than "Get ready" and the flash together.
 AWAY_SECONDS = 1.6
@@ -34,6 +36,7 @@ class Job:
         os.setsid()
         signal.signal(signal.SIGTTOU, signal.SIG_IGN)
         self.history = history
+        self.answers = False
         self.keyboard, self.terminal = pty.openpty()
         fcntl.ioctl(self.terminal, termios.TIOCSCTTY, 0)
         self.resize(80, 24)
@@ -60,12 +63,15 @@ class Job:
         output = b""
         while expected not in output:
             assert select.select([self.keyboard], [], [], 30)[0], (expected, output)
+            requests_before = output.count(STATUS_REQUEST)
             output += os.read(self.keyboard, 65536)
+            if self.answers:
+                os.write(self.keyboard, STATUS_REPLY * (output.count(STATUS_REQUEST) - requests_before))
         return output
 
     def suspend_at(self, moment, next_moment):
         """Starts a round, and returns what was drawn before the program stopped."""
-        self.press(b"", b"quit")
+        self.press(b"", STATUS_REQUEST)  # This ends the welcome.
         output = self.press(b" ", moment) + self.press(CTRL_Z, LEAVES_SCREEN)
         if next_moment in output:
             raise TooLate
@@ -94,6 +100,17 @@ class Job:
 def suspended_flash_keeps_its_count(job):
     seen = job.suspend_at(DOT, QUESTION).count(DOT)
     assert job.resume(QUESTION).count(DOT) in (0, seen)  # It may show the rest of the flash.
+    assert job.answer_and_quit() == [seen]
+
+
+def stall_on_return_keeps_the_rest_of_the_flash(job):
+    job.answers = True
+    seen = job.suspend_at(STATUS_REQUEST, QUESTION).count(DOT)
+    job.resume(b"")
+    time.sleep(AWAY_SECONDS)
+    redrawn = job.press(b"", STATUS_REQUEST)
+    assert redrawn.count(DOT) == seen and QUESTION not in redrawn
+    job.press(b"", QUESTION)
     assert job.answer_and_quit() == [seen]
 
 
@@ -142,6 +159,7 @@ def run(check):
 
 
 run(suspended_flash_keeps_its_count)
+run(stall_on_return_keeps_the_rest_of_the_flash)
 run(resize_in_suspended_flash_calls_it_off)
 run(resize_before_flash_gets_a_cloud_that_fits)
 run(flash_waits_for_the_foreground)
