@@ -802,6 +802,43 @@ test "a count on my low bound is a hit in the table, and tells against aiming to
     .contains("Raising your last 50 ranges by 25% would have lifted your mean from -140 to -117.")
 }
 
+// At 50%, these are so many rounds with each count.
+fn against(
+  low: scoring.Count,
+  high: scoring.Count,
+  counts: [(Size, scoring.Count)],
+) -> List<Round> {
+  counts.flat_map(((times, truth)) => {
+    List.filled(times, Round { level: :fifty, range: Range { low, high }, truth })
+  })
+}
+
+test "old misses don't keep a finding on my aim up when my ranges are only too wide" {
+  rounds = repeated(30, [30]) + against(20, 100, [(497, 70), (3, 101)])
+  screen = aim_screen(rounds)
+  expect screen.contains("Can't tell your aim yet") and not screen.contains("%")
+  expect recent_misses(screen) == (3, 0)
+  (whole, recent) = both_views(rounds)
+  expect not (whole + recent).contains("You aim") and not (whole + recent).contains("your aim")
+}
+
+test "a finding on my aim needs 5 more misses that way than the other in my last 50" {
+  earlier = repeated(30, [30])
+  found = prose(aim_screen(earlier + against(40, 120, [(45, 70), (5, 39)])))
+  expect found.contains("You aim too high")
+  expect found.contains(
+    "Lowering your last 50 ranges by 40% would have lifted your mean from -202 to -40."
+  )
+
+  for lately in [
+    against(40, 120, [(46, 70), (4, 39)]),
+    against(40, 120, [(44, 70), (5, 39), (1, 121)]),
+  ] {
+    screen = aim_screen(earlier + lately)
+    expect screen.contains("Can't tell your aim yet") and not screen.contains("%")
+  }
+}
+
 test "it can't tell my aim from no rounds, or from three" {
   (played, figures) = each((0, "0 0 0.0 0 0"), (3, "3 0 1.5 3 0 -100"))
   screen = aim_screen(repeated(played, [70]))
