@@ -19,6 +19,10 @@ pub fn Aim.of(record: Record) -> Aim {
   claim (result is :too_high(_))
     == (lean.of(:too_high, record.rounds).is_beyond_luck() and shift.best(record.recent) <= -10)
 
+  // I'm never told that my aim is off in a way that my last 50 rounds' misses don't lean.
+  claim if result is :too_low(_) { low_misses(record.recent) > high_misses(record.recent) }
+  claim if result is :too_high(_) { high_misses(record.recent) > low_misses(record.recent) }
+
   // The shift is the best one, and it points the way that the finding calls for.
   claim if result is :too_low(offer) { offer.shift == shift.best(record.recent) > 0 }
   claim if result is :too_high(offer) { offer.shift == shift.best(record.recent) < 0 }
@@ -41,6 +45,10 @@ pub fn Aim.of(record: Record) -> Aim {
     :cannot_tell
   }
 }
+
+spec fn low_misses(rounds: [Round]) -> Int { rounds.count(round => round.truth > round.range.high) }
+
+spec fn high_misses(rounds: [Round]) -> Int { rounds.count(round => round.truth < round.range.low) }
 
 spec fn is_mean(mean: Int, total: Int, count: Int) -> Bool {
   count > 0 and -count <= 2 * (mean * count - total) <= count
