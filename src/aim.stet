@@ -10,14 +10,22 @@ pub data Offer { shift: Shift, mean: Int, shifted_mean: Int }
 
 pub type Aim = too_low(Offer) | too_high(Offer) | cannot_tell
 
-// A smaller shift than this isn't worth making, so old evidence alone can't keep a finding up.
+// A smaller shift than this isn't worth making.
 const min_shift = 10
+
+// The recent rounds need this many more misses one way than the other, so that old evidence can't
+// keep a finding up. The shift isn't enough, since lowering a range also narrows it.
+const min_lead = 5
 
 pub fn Aim.of(record: Record) -> Aim {
   claim (result is :too_low(_))
-    == (lean.of(:too_low, record.rounds).is_beyond_luck() and shift.best(record.recent) >= 10)
+    == (lean.of(:too_low, record.rounds).is_beyond_luck()
+      and shift.best(record.recent) >= 10
+      and low_misses(record.recent) >= high_misses(record.recent) + 5)
   claim (result is :too_high(_))
-    == (lean.of(:too_high, record.rounds).is_beyond_luck() and shift.best(record.recent) <= -10)
+    == (lean.of(:too_high, record.rounds).is_beyond_luck()
+      and shift.best(record.recent) <= -10
+      and high_misses(record.recent) >= low_misses(record.recent) + 5)
 
   // I'm never told that my aim is off in a way that my last 50 rounds' misses don't lean.
   claim if result is :too_low(_) { low_misses(record.recent) > high_misses(record.recent) }
@@ -37,9 +45,11 @@ pub fn Aim.of(record: Record) -> Aim {
   }
 
   best = shift.best(record.recent)
-  if best >= min_shift and record.low_lean.is_beyond_luck() {
+  recent = Summary.of(record.recent)
+  low_lead = recent.too_low - recent.too_high
+  if best >= min_shift and low_lead >= min_lead and record.low_lean.is_beyond_luck() {
     :too_low(offer_of(record.recent, best))
-  } else if best <= -min_shift and record.high_lean.is_beyond_luck() {
+  } else if best <= -min_shift and low_lead <= -min_lead and record.high_lean.is_beyond_luck() {
     :too_high(offer_of(record.recent, best))
   } else {
     :cannot_tell

@@ -31,6 +31,17 @@ test "a lean needs a shift of 10% or more its own way" {
   expect shift.best(wild) <= -10 and aim_after(undercounts + wild) is :cannot_tell
 }
 
+test "aiming too low needs 5 more misses too low than too high in my last 50" {
+  (too_low, too_high, is_found) = each((5, 0, true), (4, 0, false), (8, 3, true), (7, 3, false))
+  counts =
+    repeated(50 - too_low - too_high, [60]) + repeated(too_low, [120]) + repeated(too_high, [39])
+
+  // Width is cheap at 90%, so raising pays in each case.
+  lately = counts.map(round => Round { ..round, level: :ninety })
+  expect shift.best(lately) >= 10
+  expect (aim_after(repeated(100, [70]) + lately) is :too_low(_)) == is_found
+}
+
 test "a shift alone is no finding" {
   rounds = repeated(3, [70])
   expect shift.best(rounds) >= 10 and aim_after(rounds) is :cannot_tell
