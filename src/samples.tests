@@ -70,3 +70,11 @@ pub fn results_after(changes: Changes) -> List<Results> {
 pub fn repeated(times: Size, counts: [Count]) -> List<Round> {
   List.filled_by(times * counts.size, at => round_of(:fifty, counts[at % counts.size]))
 }
+
+// A block is ten rounds at each level, with these hits. Its misses fall on both sides in turn.
+pub fn blocks(times: Size, hits: [Int]) -> List<Round> {
+  List.filled_by(times * 50, at => {
+    level = at / 10 % Level.all.size
+    round_of(Level.all[level], if at % 10 < hits[level] { 50 } else if at % 2 == 0 { 70 } else { 30 })
+  })
+}

@@ -1,4 +1,6 @@
-import ./samples { Changes, Results, record_from, record_with_hits, repeated, results_after }
+import ./samples {
+  Changes, Results, blocks, record_from, record_with_hits, repeated, results_after,
+}
 import ./scoring { Level, Range }
 import ./sight { aim_column, prose, recent_misses, visible_dots }
 
@@ -1020,6 +1022,40 @@ test "a finding that my last 50 bear out is in their view too" {
   expect read_findings(recent) == reading and recent.contains("Mean points {mean} ")
   expect read_explanation(recent)
     == "{hits} hits against 25.0 expected. That's unlikely to be luck, so try {way} ranges."
+}
+
+test "the last 50's advice leaves out a level that still leans the way that all rounds mark it" {
+  (hits, reading, words) = each(
+    (
+      [9, 1, 2, 2, 5],
+      Reading { headline: "You're overconfident" },
+      "19 hits against 32.0 expected. Try wider ranges, except at 30%.",
+    ),
+    (
+      [9, 10, 10, 10, 6],
+      Reading { headline: "You're underconfident" },
+      "45 hits against 32.0 expected. Try narrower ranges, except at 90%.",
+    ),
+    (
+      [10, 8, 0, 0, 1],
+      Reading { headline: "Over- and underconfident", over: [70, 80, 90], under: [30] },
+      "19 hits against 32.0 expected. Try narrower ranges at 30%, and wider at the rest, except at 50%.",
+    ),
+  )
+
+  (_, recent) = both_views(blocks(10, hits))
+  expect read_findings(recent) == reading and read_explanation(recent) == words
+  expect_whole(recent, [" 90% ", "Mean points"])
+}
+
+test "a marked level that no longer leans gets the advice for my last 50 as a whole" {
+  (whole, recent) = both_views(blocks(9, [9, 1, 2, 2, 5]) + blocks(1, [3, 1, 2, 2, 5]))
+  for screen in [whole, both_views(blocks(10, [9, 1, 2, 2, 5])).0] {
+    expect read_explanation(screen).ends_with("Try narrower ranges at 30%, and wider at the rest.")
+  }
+
+  expect read_explanation(recent)
+    == "13 hits against 32.0 expected. That's unlikely to be luck, so try wider ranges."
 }
 
 test "a level that isn't in my last 50 has no rate and no point there" {
