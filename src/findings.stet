@@ -1,6 +1,6 @@
 // The six verdicts on a record, and the headline and the advice that follow from them.
-import ./record { Record }
-import ./scoring { Level }
+import ./record { Record, holds }
+import ./scoring { Level, Round }
 import ./verdict { Verdict }
 
 pub data Findings { whole: Verdict, by_level: List<Verdict> } where by_level.size == Level.all.size
@@ -113,6 +113,26 @@ pub fn Findings.advice(self) -> Advice {
     narrower_at: if @whole is :underconfident { [] } else { @levels_found(:underconfident) },
     elsewhere: @whole,
   }
+}
+
+// The two views give opposite advice only for a marked level whose last 50 no longer lean that way.
+pub proof fn views_agree(record: Record, level: Level) {
+  spec marks = Findings.of(record)
+  spec overall = marks.advice()
+  spec lately = Findings.of_last_50(record).advice()
+  claim if overall.narrows(level) and lately.widens(level) {
+    marks.at(level) is :underconfident and surplus(record.recent, level) <= 0
+  }
+
+  claim if overall.widens(level) and lately.narrows(level) {
+    marks.at(level) is :overconfident and surplus(record.recent, level) >= 0
+  }
+}
+
+// This is how many more hits a level has than it promises, in hundredths.
+spec fn surplus(rounds: [Round], level: Level) -> Int {
+  100 * rounds.count(round => round.level == level and holds(round))
+    - level.percent * rounds.count(round => round.level == level)
 }
 
 // These say how a player would read the advice.

@@ -75,6 +75,9 @@ pub fn repeated(times: Size, counts: [Count]) -> List<Round> {
 pub fn blocks(times: Size, hits: [Int]) -> List<Round> {
   List.filled_by(times * 50, at => {
     level = at / 10 % Level.all.size
-    round_of(Level.all[level], if at % 10 < hits[level] { 50 } else if at % 2 == 0 { 70 } else { 30 })
+    round_of(
+      Level.all[level],
+      if at % 10 < hits[level] { 50 } else if at % 2 == 0 { 70 } else { 30 },
+    )
   })
 }
