@@ -1,9 +1,12 @@
 // The six verdicts on a record, and the headline and the advice that follow from them.
-import ./record { Record, holds }
+import ./record { Record, Tally, holds }
 import ./scoring { Level, Round }
 import ./verdict { Verdict }
 
-pub data Findings { whole: Verdict, by_level: List<Verdict> } where by_level.size == Level.all.size
+// The whole record's verdict isn't to be acted on at the levels in `exceptions`.
+pub data Findings { whole: Verdict, by_level: List<Verdict>, exceptions: List<Level> = [] }
+  where by_level.size == Level.all.size,
+    exceptions.all(level => by_level[Int(level)] is :cannot_tell)
 
 pub table Headline | words: Str {
   overconfident    | "You're overconfident"
@@ -12,11 +15,16 @@ pub table Headline | words: Str {
   cannot_tell      | "Can't tell yet"
 }
 
-// The levels to name, and the verdict to act on at all the others.
-pub data Advice { wider_at: List<Level>, narrower_at: List<Level>, elsewhere: Verdict }
+// The levels to name, and the verdict to act on at all the others but those in `except_at`.
+pub data Advice {
+  wider_at: List<Level>,
+  narrower_at: List<Level>,
+  elsewhere: Verdict,
+  except_at: List<Level> = [],
+}
 
 pub fn Findings.of(record: Record) -> Findings {
-  claim result.whole == verdict.of(record)
+  claim result.whole == verdict.of(record) and result.exceptions.is_empty()
   claim every level: Level { result.at(level) == verdict.of_level(record, level) }
 
   Findings {
@@ -44,7 +52,50 @@ pub fn Findings.of_last_50(record: Record) -> Findings {
     }
   }
 
-  Findings.of(record).shared_with(Findings.of(record.last_50()))
+  // A level that has lost its mark is an exception if it still leans against the whole's verdict.
+  claim every level: Level {
+    mark = verdict.of_level(record, level)
+    result.exceptions.has(level)
+      == (result.at(level) is :cannot_tell
+        and ((result.whole is :overconfident
+            and mark is :underconfident
+            and surplus(record.recent, level) > 0)
+          or (result.whole is :underconfident
+            and mark is :overconfident
+            and surplus(record.recent, level) < 0)))
+  }
+
+  // The two views give opposite advice only for a marked level whose last 50 no longer lean that
+  // way.
+  claim every level: Level {
+    if Findings.of(record).advice().narrows(level) and result.advice().widens(level) {
+      verdict.of_level(record, level) is :underconfident and surplus(record.recent, level) <= 0
+    }
+  }
+
+  claim every level: Level {
+    if Findings.of(record).advice().widens(level) and result.advice().narrows(level) {
+      verdict.of_level(record, level) is :overconfident and surplus(record.recent, level) >= 0
+    }
+  }
+
+  overall = Findings.of(record)
+  recent = record.last_50()
+  found = overall.shared_with(Findings.of(recent))
+  exceptions = found.levels_found(:cannot_tell).filter(level => {
+    still_leans_against(found.whole, overall.at(level), level, recent.tally(level))
+  })
+
+  Findings { ..found, exceptions }
+}
+
+// Says whether a level's mark is the opposite of `whole`, and its tally is on that mark's side.
+fn still_leans_against(whole: Verdict, mark: Verdict, level: Level, tally: Tally) -> Bool {
+  match (whole, mark) {
+    (:overconfident, :underconfident) => 100 * tally.hits > level.percent * tally.rounds
+    (:underconfident, :overconfident) => 100 * tally.hits < level.percent * tally.rounds
+    else => false
+  }
 }
 
 fn Findings.shared_with(self, other: Findings) -> Findings {
@@ -95,9 +146,15 @@ pub fn Findings.headline(self) -> Headline {
 }
 
 pub fn Findings.advice(self) -> Advice {
-  // A level's own verdict comes first, and the whole record's goes for the others.
+  // A level's own verdict comes first, and the whole record's goes for the others but the
+  // exceptions.
   claim every level: Level {
-    acted_on = if @at(level) is :cannot_tell { @whole } else { @at(level) }
+    acted_on = if @at(level) is :cannot_tell and not @exceptions.has(level) {
+      @whole
+    } else {
+      @at(level)
+    }
+
     result.widens(level) == (acted_on is :overconfident)
       and result.narrows(level) == (acted_on is :underconfident)
   }
@@ -112,20 +169,7 @@ pub fn Findings.advice(self) -> Advice {
     wider_at: if @whole is :overconfident { [] } else { @levels_found(:overconfident) },
     narrower_at: if @whole is :underconfident { [] } else { @levels_found(:underconfident) },
     elsewhere: @whole,
-  }
-}
-
-// The two views give opposite advice only for a marked level whose last 50 no longer lean that way.
-pub proof fn views_agree(record: Record, level: Level) {
-  spec marks = Findings.of(record)
-  spec overall = marks.advice()
-  spec lately = Findings.of_last_50(record).advice()
-  claim if overall.narrows(level) and lately.widens(level) {
-    marks.at(level) is :underconfident and surplus(record.recent, level) <= 0
-  }
-
-  claim if overall.widens(level) and lately.narrows(level) {
-    marks.at(level) is :overconfident and surplus(record.recent, level) >= 0
+    except_at: @exceptions,
   }
 }
 
@@ -137,9 +181,11 @@ spec fn surplus(rounds: [Round], level: Level) -> Int {
 
 // These say how a player would read the advice.
 spec fn Advice.widens(self, level: Level) -> Bool {
-  @wider_at.has(level) or (@elsewhere is :overconfident and not @narrower_at.has(level))
+  @wider_at.has(level)
+    or (@elsewhere is :overconfident and not @narrower_at.has(level) and not @except_at.has(level))
 }
 
 spec fn Advice.narrows(self, level: Level) -> Bool {
-  @narrower_at.has(level) or (@elsewhere is :underconfident and not @wider_at.has(level))
+  @narrower_at.has(level)
+    or (@elsewhere is :underconfident and not @wider_at.has(level) and not @except_at.has(level))
 }

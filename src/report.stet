@@ -136,7 +136,9 @@ fn explanation(record: Record, found: Findings) -> Text {
   hits = record.hits().with_noun("hit", "hits")
   counts = "{hits} against {record.expected_hits().to_fixed(1)} expected."
   advice = found.advice()
-  if not advice.wider_at.is_empty() or not advice.narrower_at.is_empty() {
+  if not (advice.wider_at.is_empty()
+      and advice.narrower_at.is_empty()
+      and advice.except_at.is_empty()) {
     return "{counts} {advice_by_level(advice)}"
   }
 
@@ -156,22 +158,28 @@ fn explanation(record: Record, found: Findings) -> Text {
   }
 }
 
-// Gives a sentence such as "Try wider ranges at 80% and 90%, and narrower at 30%."
+// Gives a sentence such as "Try wider ranges at 80% and 90%, and narrower at 30%.", or "Try wider
+// ranges, except at 30%."
 fn advice_by_level(advice: Advice) -> Text {
   var parts = List<(Str, Text)>()
-  if not advice.wider_at.is_empty() { parts.push(("wider", list_of(advice.wider_at))) }
-  if not advice.narrower_at.is_empty() { parts.push(("narrower", list_of(advice.narrower_at))) }
+  if not advice.wider_at.is_empty() { parts.push(("wider", " at {list_of(advice.wider_at)}")) }
+  if not advice.narrower_at.is_empty() {
+    parts.push(("narrower", " at {list_of(advice.narrower_at)}"))
+  }
+
+  the_rest = if parts.is_empty() { "" } else { " at the rest" }
   match advice.elsewhere {
-    :overconfident => parts.push(("wider", "the rest"))
-    :underconfident => parts.push(("narrower", "the rest"))
+    :overconfident => parts.push(("wider", the_rest))
+    :underconfident => parts.push(("narrower", the_rest))
     :cannot_tell => {}
   }
 
   var sentence = ""
   for at, (way, levels) in parts {
-    sentence.add(if at == 0 { "Try {way} ranges at {levels}" } else { ", and {way} at {levels}" })
+    sentence.add(if at == 0 { "Try {way} ranges{levels}" } else { ", and {way}{levels}" })
   }
 
+  if not advice.except_at.is_empty() { sentence.add(", except at {list_of(advice.except_at)}") }
   sentence + "."
 }
 

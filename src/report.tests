@@ -1,4 +1,4 @@
-import ./samples { Changes, record_from, record_with_hits, repeated, results_after }
+import ./samples { Changes, blocks, record_from, record_with_hits, repeated, results_after }
 import ./scoring { Range, Round }
 
 fn record_of(level: Level, clear_hits: Size, on_bound: Size, misses: Size) -> Record {
@@ -118,16 +118,61 @@ test "the panel for the last 50 has their curve and figures, and nothing of the 
   expect shown[1..] == panel(Record.of(mended)).lines()[1..]
 }
 
+fn explain_last_50(rounds: [Round]) -> Text {
+  record = Record.of(rounds)
+  explanation(record.last_50(), Findings.of_last_50(record))
+}
+
+test "the exceptions are the marked levels whose hits, even on a bound, are strictly on that side" {
+  earlier = blocks(9, [9, 9, 1, 1, 1])
+  (hits, advice) = each(
+    ([4, 6, 4, 4, 4], "Try wider ranges, except at 30% and 50%."),
+    ([3, 6, 4, 4, 4], "Try wider ranges, except at 50%."),
+    ([4, 5, 4, 4, 4], "Try wider ranges, except at 30%."),
+    ([2, 5, 4, 4, 4], "That's unlikely to be luck, so try wider ranges."),
+  )
+
+  hit = each(50, 60)
+  lately = blocks(1, hits)
+    .map(round => if round.is_hit() { Round { ..round, truth: scoring.Count(hit) } } else { round })
+  expect explain_last_50(earlier + lately) == "{hits.sum()} hits against 32.0 expected. {advice}"
+}
+
+test "a marked level with no rounds in my last 50 isn't named" {
+  expect explain_last_50(blocks(9, [9, 1, 2, 2, 5]) + repeated(25, [70, 30]))
+    == "0 hits against 25.0 expected. That's unlikely to be luck, so try wider ranges."
+}
+
+// The panel has three rows for it at 80 by 24, below the one for the hits.
+test "the advice fits, whichever levels it names and leaves out" {
+  is_over = each(true, false)
+  var named = List<Level>(), except_at = List<Level>()
+  for level in Level.all {
+    match each(0..3) {
+      0 => named.push(level)
+      1 => except_at.push(level)
+      else => {}
+    }
+  }
+
+  advice = if is_over {
+    Advice { wider_at: [], narrower_at: named, elsewhere: :overconfident, except_at }
+  } else {
+    Advice { wider_at: named, narrower_at: [], elsewhere: :underconfident, except_at }
+  }
+
+  expect tui.wrap([Run { text: advice_by_level(advice) }], figures_width).size <= 3
+}
+
 test "a lopsided last 50 that the whole record doesn't confirm isn't put down to luck alone" {
   (rounds, hits) = each(
     (repeated(2000, [50, 70]) + repeated(25, [70, 30]), 0),
     (repeated(100, [70, 30]) + repeated(50, [50]), 50),
   )
 
-  record = Record.of(rounds)
-  expect explanation(record.last_50(), Findings.of_last_50(record))
+  expect explain_last_50(rounds)
     == "{hits} hits against 25.0 expected. That could be luck, or a recent change."
-  shown = panel(record, :last_50)
+  shown = panel(Record.of(rounds), :last_50)
   expect shown.contains("Can't tell yet") and shown.contains("change.")
   expect not shown.contains("over") and not shown.contains("under")
 }
