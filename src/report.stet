@@ -151,7 +151,7 @@ fn explanation(record: Record, found: Findings) -> Text {
     :underconfident => "{counts} That's unlikely to be luck, so try narrower ranges."
     // The last 50 can be lopsided with nothing found, if the whole record doesn't agree.
     :cannot_tell if Findings.of(record).headline() is not :cannot_tell =>
-      "{counts} That could be luck, or a recent change."
+      "{counts} These 50 look off, but your whole record doesn't confirm it."
     :cannot_tell if on_bound > 0 and has_surplus =>
       "{counts} That could be luck, or the {on_bound.with_commas()} on a bound."
     :cannot_tell => "{counts} That could be luck."

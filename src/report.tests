@@ -164,15 +164,15 @@ test "the advice fits, whichever levels it names and leaves out" {
   expect tui.wrap([Run { text: advice_by_level(advice) }], figures_width).size <= 3
 }
 
-test "a lopsided last 50 that the whole record doesn't confirm isn't put down to luck alone" {
+test "a lopsided last 50 that the whole record doesn't confirm isn't put down to luck" {
   (rounds, hits) = each(
     (repeated(2000, [50, 70]) + repeated(25, [70, 30]), 0),
     (repeated(100, [70, 30]) + repeated(50, [50]), 50),
   )
 
   expect explain_last_50(rounds)
-    == "{hits} hits against 25.0 expected. That could be luck, or a recent change."
+    == "{hits} hits against 25.0 expected. These 50 look off, but your whole record doesn't confirm it."
   shown = panel(Record.of(rounds), :last_50)
-  expect shown.contains("Can't tell yet") and shown.contains("change.")
+  expect shown.contains("Can't tell yet") and shown.contains("confirm it.")
   expect not shown.contains("over") and not shown.contains("under")
 }

@@ -1058,6 +1058,16 @@ test "a marked level that no longer leans gets the advice for my last 50 as a wh
     == "13 hits against 32.0 expected. That's unlikely to be luck, so try wider ranges."
 }
 
+test "fifty misses in a row look off, even if my whole record doesn't confirm it" {
+  (whole, recent) = both_views(blocks(40, [3, 5, 7, 8, 9]) + blocks(1, [0, 0, 0, 0, 0]))
+  expect read_explanation(whole) == "1,280 hits against 1312.0 expected. That could be luck."
+  expect read_findings(recent) == Reading { headline: "Can't tell yet" }
+  expect read_explanation(recent)
+    == "0 hits against 32.0 expected. These 50 look off, but your whole record doesn't confirm it."
+  expect_whole(recent, ["Mean points -72 "])
+  for level in Level.all { expect recent.contains(" {level.percent}%     0%       10 ") }
+}
+
 test "a level that isn't in my last 50 has no rate and no point there" {
   at_ninety = repeated(10, [50]).map(round => Round { ..round, level: :ninety })
   (whole, recent) = both_views(at_ninety + mended)
