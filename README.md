@@ -25,9 +25,9 @@ It needs a UTF-8 terminal of at least 30 by 10. From 80 by 24, everything fits o
 
 **The findings.** Your whole record is judged, and so is each level on its own rounds. A level is marked "over" or "under" when luck is an unlikely explanation for it. The headline takes in all six findings: "You're overconfident", "You're underconfident", "Over- and underconfident", or "Can't tell yet" if nothing is found. The advice says where to try wider or narrower ranges.
 
-**Your last 50.** `r` shows how you're doing now. The curve, the table, the hits and the mean points are then for your last 50 rounds. A finding shows there if all your rounds have it and the last 50 alone bear it out, so it goes once you've mended your ranges.
+**Your last 50.** `r` shows how you're doing now. The curve, the table, the hits and the mean points are then for your last 50 rounds. A finding shows there if all your rounds have it and the last 50 alone bear it out, so it goes once you've mended your ranges. The advice there makes an exception of a level that all your rounds mark the other way, while its last 50 still lean that way.
 
-**Your aim.** Most people undercount, and then moving their ranges earns more than widening them. `m` shows a table of your last 50 rounds beside any earlier ones, and a chart of those 50 counts against the middles of your ranges. It says "You aim too low" when luck is an unlikely explanation for how your misses have split, and raising the last 50 ranges by 10% or more would have earned the most. It then gives that shift, and the mean that it would have earned. "You aim too high" is the mirror image. Either shows above the curve too, wherever the table of levels does.
+**Your aim.** Most people undercount, and then moving their ranges earns more than widening them. `m` shows a table of your last 50 rounds beside any earlier ones, and a chart of those 50 counts against the middles of your ranges. It says "You aim too low" when luck is an unlikely explanation for how your misses have split, the last 50 have at least 5 more misses too low than too high, and raising the last 50 ranges by 10% or more would have earned the most. It then gives that shift, and the mean that it would have earned. "You aim too high" is the mirror image. Either shows above the curve too, wherever the table of levels does.
 
 ## Limits
 - Over a lifetime of play, and though you look after every round, at most 1 calibrated player in 20 is ever called over- or underconfident by any headline or mark, in either view.
@@ -35,21 +35,24 @@ It needs a UTF-8 terminal of at least 30 by 10. From 80 by 24, everything fits o
 - The longer your record, the more misses a new lean needs: about 10 in a row at the start, and about 35 after 200,000 rounds.
 - A bias of a point or two may never be found.
 - Old rounds don't fade from the view of all rounds.
-- To keep to the 1 in 20, the last 50 never get a finding that all your rounds don't have. So after a long record, a new bias shows in their curve well before it's in their headline. Until then, a gross one gets "That could be luck, or a recent change."
+- To keep to the 1 in 20, the last 50 never get a finding that all your rounds don't have. So after a long record, a new bias shows in their curve well before it's in their headline. Until then, a gross one gets "These 50 look off, but your whole record doesn't confirm it."
 - Fifty rounds are only about ten at each level, so they bear out only a strong bias. "Can't tell yet" there doesn't mean that you're calibrated.
 - Every size of window shares one record, but small windows are easier, so compare mean points only at the same size.
 - Once this version has saved a round, earlier versions refuse the history, and leave it alone.
-- A terminal that can't confirm a flash is still allowed, so a stall there, or beyond whatever confirms it (such as mosh's server), can cut a flash short.
+- A terminal that never confirms a flash is still allowed, so a stall there can lose one. So can a stall beyond whatever confirms it (such as mosh's server). A round that you lock in before any confirmation at all is scored.
+- If a confirmation is lost, the dots may stay up. Ctrl-L asks for it again, and you can still quit.
+- A terminal that reports a larger size than it has loses dots.
+- Replacing the history during play can lose rounds, and a round of the running session that's deleted from it comes back at the next save. So quit before you change it.
 
 ## What's proved
 **The count**
 - Every dot of a cloud is inside the window, and no two are in the same place.
 - A cloud is flashed only at the window size that it was made for, and a resize that the game hears of during the flash calls the round off.
 - The question is about the cloud that was just flashed, and the answer is its number of dots.
-- No question is asked until its cloud is taken to have reached the terminal.
-- Only locking in ends a question or gives an answer. It adds exactly one round, with your range, and nothing changes that round or takes it back.
+- No question is asked, and no round is scored, unless its cloud is taken to have been up for 0.8 s.
+- Only locking in gives an answer. Nothing else ends a question, unless its cloud is no longer taken to have been up for that long. Locking in adds exactly one round, with your range, and nothing changes that round or takes it back.
 
-These proofs stop at the cloud's list of dots. Drawing them, and noticing the window's size and a cloud's arrival, are only tested. Until the terminal has first replied to the game, a cloud is taken to have arrived as soon as it's sent, so a stall from the very start can cost you the flash.
+These proofs stop at the cloud's list of dots. Drawing them, noticing the window's size, and working out from the terminal's confirmations how long a cloud has been up are only tested.
 
 **The points**
 - A round's points are as given above.
@@ -66,22 +69,23 @@ These proofs stop at the figures that go in. Working out the hit rates, the hits
 **The findings**
 - The chances of error that the six verdicts are allowed add up to no more than 1 in 20.
 - The headline names a way exactly when one of the six verdicts points that way.
-- The advice for a level follows its own verdict, or the whole record's if it has none. It never points a way that the headline doesn't name.
+- The advice for a level follows its own verdict, or the whole record's if it has none, apart from the last 50's exceptions below. It never points a way that the headline doesn't name.
 
 These proofs stop at the choice of headline and advice. Their words and the marks on the screen are only tested, and so is that each verdict keeps to its allowance.
 
 **Your last 50**
 - In this view, the curve, the table and the mean are given exactly the record's last 50 rounds (all, if there are fewer), which are those on the aim's page. The line on your aim is still given the whole record.
-- It has a finding exactly when all your rounds have that finding, and the last 50 alone have it too. So it never calls you anything that the view of all rounds doesn't. Its advice can still differ: a level that loses its mark here gets the advice for the last 50 as a whole, which may be the opposite.
+- It has a finding exactly when all your rounds have that finding, and the last 50 alone have it too. So it never calls you anything that the view of all rounds doesn't.
+- A level that loses its mark here gets the advice for the last 50 as a whole, unless that's the opposite of its mark and its hit rate here is still strictly on the mark's side. It then gets none. So the two views give opposite advice only for a marked level that no longer leans that way, or has no rounds here.
 - The switch changes which view is chosen, and nothing else.
 
-These proofs stop at the rounds and the findings that the panel works from. Showing them, where `r` works, and that pressing it twice gives the same screen are only tested.
+These proofs stop at the rounds, the findings and the advice that the panel works from. Showing them, where `r` works, and that pressing it twice gives the same screen are only tested.
 
 **Your aim**
 - The last 50 rounds are the record's last 50, and every other round is among the earlier ones. The rounds, hits, misses each way and points that are added up for each part are those of its rounds.
 - The evidence for each way has weighed every round of the record, once and in order. For "too low", a count on your low bound is classed as a miss on the other side, and likewise for "too high".
 - The best shift would have earned the most in your last 50 rounds, of all the multiples of 5% from -50% to +100%, with bounds rounded to the nearest dot (halves up) and stopped at 200. A tie goes to the smaller shift, and then to raising.
-- Your aim is found to be off exactly when the evidence for one way is taken to be beyond luck, and the best shift is 10% or more that way.
+- Your aim is found to be off exactly when the evidence for one way is taken to be beyond luck, your last 50 have at least 5 more misses that way than the other, and the best shift is 10% or more that way.
 - A shift that's offered points the way that the finding calls for. It would have earned more than your ranges did, and both of its means are right to the nearest point.
 
 These proofs stop at the finding and its figures. The weight that each miss is given, that the evidence keeps to its 1 in 20, how soon it finds a lean, and the page's words, table and chart are only tested.
@@ -100,7 +104,7 @@ These proofs stop at the history in memory. The file, and that a save is tried b
 
 ## What's only tested
 - That the dots can be seen: each is in its place, in the terminal's own colors, with nothing else on the screen. Tests count them on generated screens, and on emulated terminals with the built program.
-- That the dots show for a whole flash, even if the terminal stalls once the welcome has appeared.
+- That once the terminal has confirmed anything, you're scored only on dots that showed for a whole flash. Tests time them on an emulated terminal, under generated mixes of stalls, slow lines, resizes, Ctrl-Z and lost confirmations.
 - Noticing the window's size, also after Ctrl-Z or another stop, and if the terminal ceases to report it.
 - That the screen gives nothing away before you answer, in its text or its colors, whatever else you press.
 - The six verdicts. The limit of 1 in 20 comes from Ville's inequality, and a test adds up their exact chances over 2,000 rounds. Both follow one growing record, and leave out that sessions running at the same time each see a slightly different one.
