@@ -6,11 +6,12 @@ import extra/tui
 import server/scenarios { HostProcess, read_file, start_command, wait }
 import ./sight { prose, visible_dots }
 
-const tick = 10ms
+pub const tick = 10ms
 const time_to_save = 200ms
 const history = "history.json"
 
 pub const ctrl_z = "\x1a"
+const enters_screen = "\x1b[?1049h"
 pub const leaves_screen = "\x1b[?1049l"
 
 type Dots = List<(Int, Int)>
@@ -22,7 +23,8 @@ pub type Connection {
   pane: tui.Pane = tui.Pane.new(80, 24, 0),
   bytes_taken: Size = 0,
   dots: Dots = [],
-  times_up: Map<Dots, Duration> = Map(),     // for each cloud since the last round that was saved
+  times_up: Map<Dots, Duration> = Map(),  // for each cloud since the last round that was saved
+  pub readonly lost_replies: Size = 0,
   pub readonly scored: List<Duration> = [],  // how long each saved round's cloud was up
 }
 
@@ -39,8 +41,24 @@ pub fn Connection.press(edit self, keys: Str) {
   @stall(tick)
 }
 
+// The simulated machine resumes the program a second after each Ctrl-Z, and keys wait until then.
+// One of those may be another Ctrl-Z, so this looks twice.
+pub fn Connection.stall_until_resumed(edit self) {
+  loop {
+    was_running = @is_running()
+    @stall(5 * tick)
+    if was_running and @is_running() { return }
+  }
+}
+
+fn Connection.is_running(self) -> Bool {
+  output = @process.terminal_output()
+  output.count(enters_screen) > output.count(leaves_screen)
+}
+
 // Presses Enter, and checks the round if one is saved.
 pub fn Connection.lock_in(edit self) {
+  @stall_until_resumed()
   @process.type_text("\r")
   @stall(time_to_save)
   if (read_file(history) else "").split_text(`"truth":`).get(@scored.size + 1) is some(saved) {
@@ -50,9 +68,12 @@ pub fn Connection.lock_in(edit self) {
 
 // Once the terminal has confirmed anything, a count is of a cloud that was up for a whole flash.
 fn Connection.check_round(edit self, count: Int) {
-  time_up = @times_up.filter_map((dots, time) => if dots.size == count { time } else { none }).max()
-  if @has_replied { expect (time_up else 0s) >= 800ms }
-  @scored.push(time_up else 0s)
+  times = @times_up.filter_map((dots, time) => if dots.size == count { time } else { none })
+
+  // An earlier cloud of the same count may have been called off.
+  time_up = times.last() else 0s
+  if @has_replied { expect time_up >= 800ms }
+  @scored.push(time_up)
   @times_up.clear()
 }
 
@@ -92,7 +113,9 @@ pub fn Connection.let_through(edit self, text: Str) { @reply(@show(@held_back_th
 // replies.
 pub fn Connection.suspend_and_lose_replies(edit self) {
   @press(ctrl_z)
-  while @held_back().contains(leaves_screen) { _ = @show(@held_back_through(leaves_screen)) }
+  while @held_back().contains(leaves_screen) {
+    @lost_replies += @show(@held_back_through(leaves_screen)).count("\x1b[0n")
+  }
 }
 
 fn Connection.held_back(self) -> List<u8> { copy @process.terminal_output().bytes[@bytes_taken..] }

@@ -554,6 +554,15 @@ test "a first confirmation leaves a round that I've locked in, and gives a flash
   })
 }
 
+test "Enter right behind the terminal's first confirmation is too late" with scenarios {
+  with_machine(() => {
+    process = start()
+    press(process, " ", "enter lock in")
+    press(process, "\x1b[0n\r", "didn't confirm the flash in time")
+    expect quit(process) == 0 and saved_rounds() == 0
+  })
+}
+
 test "a round is called off even if the shell took the terminal's first confirmations"
     with scenarios {
   with_machine(() => {
@@ -659,6 +668,7 @@ test "however stalls, resizes and Ctrl-Z are mixed, I'm scored only on a cloud t
     for _ in 0..40 { line.act_at_random(edit rng) }
 
     // Once the line is well again, the game is too.
+    line.stall_until_resumed()
     line.flow(2s)
     line.lock_in()
     line.flow_until("space flash")
@@ -666,7 +676,10 @@ test "however stalls, resizes and Ctrl-Z are mixed, I'm scored only on a cloud t
     line.press(" ")
     line.flow_until("enter lock in")
     line.lock_in()
-    expect line.scored.size == rounds_before + 1 and line.scored[rounds_before] <= 1s
+    expect line.scored.size == rounds_before + 1
+
+    // Each reply that was lost may add a round trip.
+    expect line.scored[rounds_before] <= 830ms + connection.tick * line.lost_replies
   })
 }
 
