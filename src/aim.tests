@@ -1,49 +1,46 @@
 import random { Rng }
-import ./samples { repeated }
+import ./samples { mended, rounds_of, undercounts }
 import ./scoring { Count, Level, Range }
 
 fn aim_after(rounds: [Round]) -> Aim { Aim.of(Record.of(rounds)) }
 
-const undercounts = repeated(40, [70, 70, 70, 50, 50])
-
 test "a lean comes with the shift that would have earned the most" {
-  expect aim_after(undercounts[..50]) == :too_low(Offer { shift: 20, mean: -20, shifted_mean: 80 })
-  expect aim_after(undercounts + repeated(10, [30, 30, 30, 30, 50]))
+  expect aim_after(undercounts(50)) == :too_low(Offer { shift: 20, mean: -20, shifted_mean: 80 })
+  expect aim_after(undercounts(200) + rounds_of(:fifty, 40, 60, [30, 30, 30, 30, 50], times: 10))
     == :too_high(Offer { shift: -25, mean: -60, shifted_mean: 105 })
 }
 
 test "the finding goes away once I've corrected myself" {
-  expect aim_after(undercounts + repeated(10, [50, 50, 50, 65, 35])) is :cannot_tell
-}
-
-fn guessing_100(truth: Count) -> List<Round> {
-  List.filled(50, Round { level: :fifty, range: Range { low: 100, high: 100 }, truth })
+  expect aim_after(undercounts(200) + mended) is :cannot_tell
 }
 
 test "a lean needs a shift of 10% or more its own way" {
-  expect aim_after(guessing_100(105)) is :cannot_tell
-  expect aim_after(guessing_100(110)) is :too_low(Offer { shift: 10, .. })
-  expect aim_after(guessing_100(95)) is :cannot_tell
-  expect aim_after(guessing_100(90)) is :too_high(Offer { shift: -10, .. })
+  expect aim_after(rounds_of(:fifty, 100, 100, [105], times: 50)) is :cannot_tell
+  expect aim_after(rounds_of(:fifty, 100, 100, [110], times: 50))
+    is :too_low(Offer { shift: 10, .. })
+  expect aim_after(rounds_of(:fifty, 100, 100, [95], times: 50)) is :cannot_tell
+  expect aim_after(rounds_of(:fifty, 100, 100, [90], times: 50))
+    is :too_high(Offer { shift: -10, .. })
 
   // The old lean is too low, and a few wild misses make the best shift a lowering.
-  wild = repeated(44, [50]) + repeated(6, [0])
-  expect shift.best(wild) <= -10 and aim_after(undercounts + wild) is :cannot_tell
+  wild = rounds_of(:fifty, 40, 60, [50], times: 44) + rounds_of(:fifty, 40, 60, [0], times: 6)
+  expect shift.best(wild) <= -10 and aim_after(undercounts(200) + wild) is :cannot_tell
 }
 
 test "aiming too low needs 5 more misses too low than too high in my last 50" {
   (too_low, too_high, is_found) = each((5, 0, true), (4, 0, false), (8, 3, true), (7, 3, false))
-  counts =
-    repeated(50 - too_low - too_high, [60]) + repeated(too_low, [120]) + repeated(too_high, [39])
 
   // Width is cheap at 90%, so raising pays in each case.
-  lately = counts.map(round => Round { ..round, level: :ninety })
+  lately = rounds_of(:ninety, 40, 60, [60], times: 50 - too_low - too_high)
+    + rounds_of(:ninety, 40, 60, [120], times: too_low)
+    + rounds_of(:ninety, 40, 60, [39], times: too_high)
   expect shift.best(lately) >= 10
-  expect (aim_after(repeated(100, [70]) + lately) is :too_low(_)) == is_found
+  expect (aim_after(rounds_of(:fifty, 40, 60, [70], times: 100) + lately) is :too_low(_))
+    == is_found
 }
 
 test "a shift alone is no finding" {
-  rounds = repeated(3, [70])
+  rounds = rounds_of(:fifty, 40, 60, [70], times: 3)
   expect shift.best(rounds) >= 10 and aim_after(rounds) is :cannot_tell
 }
 

@@ -1,9 +1,4 @@
-import ./samples { repeated }
-import ./scoring { Count, Range }
-
-fn round_of(low: Count, high: Count, truth: Count) -> Round {
-  Round { level: :fifty, range: Range { low, high }, truth }
-}
+import ./samples { round_of, rounds_of }
 
 // The plot is 21 by 21 cells, so a cell is a twentieth of the scale each way.
 fn picture(rounds: [Round]) -> Text {
@@ -29,19 +24,23 @@ fn marks(rounds: [Round]) -> List<(Int, Int, Char)> {
 }
 
 test "each round is at its middle and its count, and a hit looks unlike a miss" {
-  expect marks(repeated(10, [70, 70, 70, 50, 50])) == [(50, 50, 'o'), (50, 70, 'x')]
-  expect marks([round_of(0, 0, 200), round_of(200, 200, 0), round_of(100, 140, 140)])
-    == [(0, 200, 'x'), (120, 140, 'o'), (200, 0, 'x')]
+  expect marks(rounds_of(:fifty, 40, 60, [70, 70, 70, 50, 50], times: 10))
+    == [(50, 50, 'o'), (50, 70, 'x')]
+  expect marks([
+    round_of(:fifty, 0, 0, 200),
+    round_of(:fifty, 200, 200, 0),
+    round_of(:fifty, 100, 140, 140),
+  ]) == [(0, 200, 'x'), (120, 140, 'o'), (200, 0, 'x')]
   expect marks([]).is_empty()
 }
 
 test "a hit and a miss in one cell don't hide each other" {
-  (hit, miss) = (round_of(40, 60, 60), round_of(45, 55, 60))
+  (hit, miss) = (round_of(:fifty, 40, 60, 60), round_of(:fifty, 45, 55, 60))
   expect marks([hit, miss, hit]) == [(50, 60, '*')] and marks([miss, hit, miss]) == [(50, 60, '*')]
 }
 
 test "the axes share a scale, and the diagonal goes from corner to corner" {
-  lines = picture(repeated(1, [70])).lines()
+  lines = picture(rounds_of(:fifty, 40, 60, [70])).lines()
   expect lines[0].starts_with(" 100┤") and lines[10].starts_with("  50┤")
   expect lines[20].starts_with("   0┤") and lines[21] == "     0        50       100"
   for row in 0..=20 {

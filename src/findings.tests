@@ -1,10 +1,5 @@
 import random
-import ./samples { repeated }
-import ./scoring { Range, Round }
-
-fn at_level(level: Level, rounds: [Round]) -> List<Round> {
-  rounds.map(round => Round { ..round, level })
-}
+import ./samples { round_of, rounds_of }
 
 test "a finding stays only while the last 50 rounds bear it out" {
   (hits, headline, marked) = each(
@@ -15,16 +10,19 @@ test "a finding stays only while the last 50 rounds bear it out" {
     (30, Headline.cannot_tell, false),
   )
 
-  record = Record.of(repeated(250 - hits, [70]) + repeated(hits, [50]))
+  record = Record.of(
+    rounds_of(:fifty, 40, 60, [70], times: 250 - hits)
+      + rounds_of(:fifty, 40, 60, [50], times: hits)
+  )
   expect Findings.of(record).at(:fifty) is :overconfident
   found = Findings.of_last_50(record)
   expect found.headline() == headline and found.has_marks() == marked
 }
 
 test "a level that I've mended loses its mark, and one that I haven't keeps it" {
-  too_wide = at_level(:thirty, repeated(25, [50]))
-  too_narrow = at_level(:ninety, repeated(50, [70]))
-  record = Record.of(too_narrow + too_wide + at_level(:ninety, repeated(25, [50])))
+  too_wide = rounds_of(:thirty, 40, 60, [50], times: 25)
+  too_narrow = rounds_of(:ninety, 40, 60, [70], times: 50)
+  record = Record.of(too_narrow + too_wide + rounds_of(:ninety, 40, 60, [50], times: 25))
   expect Findings.of(record).headline() is :both
 
   found = Findings.of_last_50(record)
@@ -45,7 +43,7 @@ test "a calibrated player who looks at both views after every round is seldom ac
     for played in 0..1000 {
       level = Level.all[played % Level.all.size]
       truth = if rng.below(100) < level.percent { 50 } else { 70 }
-      record.add(Round { level, range: Range { low: 40, high: 60 }, truth })
+      record.add(round_of(level, 40, 60, truth))
       for found in [Findings.of(record), Findings.of_last_50(record)] {
         if found.headline() is not :cannot_tell { accused.add(player) }
       }

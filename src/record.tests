@@ -1,8 +1,4 @@
-import ./scoring { Count, Range }
-
-fn round_of(level: Level, truth: Count) -> Round {
-  Round { level, range: Range { low: 40, high: 60 }, truth }
-}
+import ./samples { round_of }
 
 test "an empty record has no average and no hit rate" {
   expect Record.new().average_points() is none
@@ -11,11 +7,11 @@ test "an empty record has no average and no hit rate" {
 
 test "each round is added to its own level" {
   record = Record.of([
-    round_of(:ninety, 50),
-    round_of(:ninety, 40),
-    round_of(:ninety, 60),
-    round_of(:ninety, 61),
-    round_of(:fifty, 39),
+    round_of(:ninety, 40, 60, 50),
+    round_of(:ninety, 40, 60, 40),
+    round_of(:ninety, 40, 60, 60),
+    round_of(:ninety, 40, 60, 61),
+    round_of(:fifty, 40, 60, 39),
   ])
 
   expect record.tally(:ninety) == Tally { rounds: 4, hits: 3, clear_hits: 1 }
@@ -29,7 +25,7 @@ test "each round is added to its own level" {
 
 test "the last 50 rounds are kept in order, and the ones before are added up" {
   played = each(0, 1, 49, 50, 51, 120)
-  rounds = List.filled_by(played, at => round_of(:fifty, at))
+  rounds = List.filled_by(played, at => round_of(:fifty, 40, 60, at))
   record = Record.of(rounds)
   expect record.recent == rounds.last_items(50)
   expect record.last_50().round_count() == min(played, 50)

@@ -1,4 +1,6 @@
-import ./samples { Changes, blocks, record_from, record_with_hits, repeated, results_after }
+import ./samples {
+  Changes, blocks, mended, record_from, record_with_hits, results_after, rounds_of,
+}
 import ./scoring { Range, Round }
 
 fn record_of(level: Level, clear_hits: Size, on_bound: Size, misses: Size) -> Record {
@@ -112,8 +114,8 @@ test "luck is given as the only reason just where it could explain every level" 
 }
 
 test "the panel for the last 50 has their curve and figures, and nothing of the older rounds" {
-  mended = repeated(10, [50, 50, 50, 65, 35])
-  shown = panel(Record.of(repeated(100, [70, 30]) + mended), :last_50).lines()
+  shown =
+    panel(Record.of(rounds_of(:fifty, 40, 60, [70, 30], times: 100) + mended), :last_50).lines()
   expect shown[0].contains("Calibration: Last 50")
   expect shown[1..] == panel(Record.of(mended)).lines()[1..]
 }
@@ -139,8 +141,9 @@ test "the exceptions are the marked levels whose hits, even on a bound, are stri
 }
 
 test "a marked level with no rounds in my last 50 isn't named" {
-  expect explain_last_50(blocks(9, [9, 1, 2, 2, 5]) + repeated(25, [70, 30]))
-    == "0 hits against 25.0 expected. That's unlikely to be luck, so try wider ranges."
+  expect explain_last_50(
+    blocks(9, [9, 1, 2, 2, 5]) + rounds_of(:fifty, 40, 60, [70, 30], times: 25)
+  ) == "0 hits against 25.0 expected. That's unlikely to be luck, so try wider ranges."
 }
 
 // The panel has three rows for it at 80 by 24, below the one for the hits.
@@ -166,8 +169,15 @@ test "the advice fits, whichever levels it names and leaves out" {
 
 test "a lopsided last 50 that the whole record doesn't confirm isn't put down to luck" {
   (rounds, hits) = each(
-    (repeated(2000, [50, 70]) + repeated(25, [70, 30]), 0),
-    (repeated(100, [70, 30]) + repeated(50, [50]), 50),
+    (
+      rounds_of(:fifty, 40, 60, [50, 70], times: 2000)
+        + rounds_of(:fifty, 40, 60, [70, 30], times: 25),
+      0,
+    ),
+    (
+      rounds_of(:fifty, 40, 60, [70, 30], times: 100) + rounds_of(:fifty, 40, 60, [50], times: 50),
+      50,
+    ),
   )
 
   expect explain_last_50(rounds)

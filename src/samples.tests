@@ -2,6 +2,32 @@
 import ./record { Record }
 import ./scoring { Count, Level, Range, Round }
 
+// The player was this sure of `low` to `high`, and `truth` dots were shown.
+pub fn round_of(level: Level, low: Count, high: Count, truth: Count) -> Round {
+  Round { level, range: Range { low, high }, truth }
+}
+
+// Gives a round for each of the counts, so many times over, with the same level and range.
+pub fn rounds_of(
+  level: Level,
+  low: Count,
+  high: Count,
+  counts: [Count],
+  times: Size = 1,
+) -> List<Round> {
+  List.filled_by(times * counts.size, at => round_of(level, low, high, counts[at % counts.size]))
+}
+
+// Three in every five of these rounds are missed too low, and the others are hits.
+pub fn undercounts(rounds: Size) -> List<Round> {
+  require rounds % 5 == 0
+
+  rounds_of(:fifty, 40, 60, [70, 70, 70, 50, 50], times: rounds / 5)
+}
+
+// Fifty rounds with nothing to find: 30 hits, and 10 misses on each side.
+pub const mended = rounds_of(:fifty, 40, 60, [50, 50, 50, 65, 35], times: 10)
+
 // How one level's rounds went.
 pub data Results { clear_hits: Size = 0, on_bound: Size = 0, misses: Size = 0 }
 
@@ -9,17 +35,13 @@ pub fn Results.hits(self) -> Int { @clear_hits + @on_bound }
 
 pub fn Results.rounds(self) -> Int { @hits() + @misses }
 
-fn round_of(level: Level, truth: Count) -> Round {
-  Round { level, range: Range { low: 40, high: 60 }, truth }
-}
-
 pub fn record_from(by_level: [Results]) -> Record {
   var record = Record.new()
   for at, results in by_level {
     level = Level.all[at]
-    for _ in 0..results.clear_hits { record.add(round_of(level, 50)) }
-    for _ in 0..results.on_bound { record.add(round_of(level, 60)) }
-    for _ in 0..results.misses { record.add(round_of(level, 70)) }
+    for _ in 0..results.clear_hits { record.add(round_of(level, 40, 60, 50)) }
+    for _ in 0..results.on_bound { record.add(round_of(level, 40, 60, 60)) }
+    for _ in 0..results.misses { record.add(round_of(level, 40, 60, 70)) }
   }
 
   record
@@ -66,17 +88,14 @@ pub fn results_after(changes: Changes) -> List<Results> {
   by_level
 }
 
-// Rounds at 50%, with the range 40 to 60 and these counts, so many times over.
-pub fn repeated(times: Size, counts: [Count]) -> List<Round> {
-  List.filled_by(times * counts.size, at => round_of(:fifty, counts[at % counts.size]))
-}
-
 // A block is ten rounds at each level, with these hits. Its misses fall on both sides in turn.
 pub fn blocks(times: Size, hits: [Int]) -> List<Round> {
   List.filled_by(times * 50, at => {
     level = at / 10 % Level.all.size
     round_of(
       Level.all[level],
+      40,
+      60,
       if at % 10 < hits[level] { 50 } else if at % 2 == 0 { 70 } else { 30 },
     )
   })

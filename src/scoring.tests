@@ -1,6 +1,4 @@
-fn round_of(level: Level, low: Count, high: Count, truth: Count) -> Round {
-  Round { level, range: Range { low, high }, truth }
-}
+import ./samples { round_of }
 
 test "a hit pays only for its width" {
   expect round_of(:ninety, 40, 80, 55).points() == 160

@@ -1,7 +1,7 @@
-import ./samples { repeated }
+import ./samples { round_of, rounds_of }
 
 fn range_after(low: Count, high: Count, shift: Shift) -> (Int, Int) {
-  range = shifted(Round { level: :fifty, range: Range { low, high }, truth: 50 }, shift).range
+  range = shifted(round_of(:fifty, low, high, 50), shift).range
   (range.low, range.high)
 }
 
@@ -14,24 +14,21 @@ test "a bound goes to the nearest dot, with halves up, and stops at 200" {
 }
 
 test "the best shift earns the most" {
-  expect best(repeated(10, [70, 70, 70, 50, 50])) == 20
-  expect best(repeated(10, [30, 30, 30, 30, 50])) == -25
-  expect best(repeated(10, [90, 90, 41, 41, 50])) == 25
-  expect best(repeated(1, [200])) == 100 and best(repeated(1, [0])) == -50
-}
-
-fn exactly(guess: Count, truth: Count) -> Round {
-  Round { level: :fifty, range: Range { low: guess, high: guess }, truth }
+  expect best(rounds_of(:fifty, 40, 60, [70, 70, 70, 50, 50], times: 10)) == 20
+  expect best(rounds_of(:fifty, 40, 60, [30, 30, 30, 30, 50], times: 10)) == -25
+  expect best(rounds_of(:fifty, 40, 60, [90, 90, 41, 41, 50], times: 10)) == 25
+  expect best(rounds_of(:fifty, 40, 60, [200])) == 100
+    and best(rounds_of(:fifty, 40, 60, [0])) == -50
 }
 
 test "a tie goes to the smaller shift" {
-  expect best([]) == 0 and best([exactly(0, 50)]) == 0
-  expect best([exactly(100, 120), exactly(100, 140)]) == 20
-  expect best([exactly(100, 80), exactly(100, 60)]) == -20
+  expect best([]) == 0 and best([round_of(:fifty, 0, 0, 50)]) == 0
+  expect best([round_of(:fifty, 100, 100, 120), round_of(:fifty, 100, 100, 140)]) == 20
+  expect best([round_of(:fifty, 100, 100, 80), round_of(:fifty, 100, 100, 60)]) == -20
 }
 
 // Raising by 30% makes the first exact, and lowering by 30% gains as much on the second.
 test "a tie between two shifts of one size goes to raising" {
-  rounds = [exactly(100, 130), exactly(200, 140)]
+  rounds = [round_of(:fifty, 100, 100, 130), round_of(:fifty, 200, 200, 140)]
   expect points_after(rounds, -30) == points_after(rounds, 30) and best(rounds) == 30
 }

@@ -1,16 +1,12 @@
-import ./scoring { Count, Level, Range }
-
-fn round_of(level: Level, truth: Count) -> Round {
-  Round { level, range: Range { low: 40, high: 60 }, truth }
-}
+import ./samples { round_of }
 
 test "a count above the range was missed too low, and one on a bound is a hit" {
   summary = Summary.of([
-    round_of(:ninety, 40),
-    round_of(:ninety, 60),
-    round_of(:ninety, 61),
-    round_of(:thirty, 70),
-    round_of(:fifty, 39),
+    round_of(:ninety, 40, 60, 40),
+    round_of(:ninety, 40, 60, 60),
+    round_of(:ninety, 40, 60, 61),
+    round_of(:thirty, 40, 60, 70),
+    round_of(:fifty, 40, 60, 39),
   ])
 
   expect (summary.rounds, summary.hits, summary.too_low, summary.too_high) == (5, 2, 2, 1)

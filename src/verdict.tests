@@ -1,14 +1,10 @@
-import ./scoring { Count, Range, Round }
-
-fn round_of(level: Level, truth: Count) -> Round {
-  Round { level, range: Range { low: 40, high: 60 }, truth }
-}
+import ./samples { round_of }
 
 fn record_at(level: Level, hits: Size = 0, on_bound: Size = 0, misses: Size = 0) -> Record {
   var record = Record.new()
-  for _ in 0..hits { record.add(round_of(level, 50)) }
-  for _ in 0..on_bound { record.add(round_of(level, 60)) }
-  for _ in 0..misses { record.add(round_of(level, 70)) }
+  for _ in 0..hits { record.add(round_of(level, 40, 60, 50)) }
+  for _ in 0..on_bound { record.add(round_of(level, 40, 60, 60)) }
+  for _ in 0..misses { record.add(round_of(level, 40, 60, 70)) }
   record
 }
 
@@ -30,7 +26,7 @@ fn chances_of_verdicts(
   var chances = Chances {}, record = Record.new(), undecided_by_hits: List<F64> = [1.0]
   for played in 0..rounds {
     level = levels[played % levels.size]
-    record.add(round_of(level, 50))
+    record.add(round_of(level, 40, 60, 50))
     hit_chance = F64(level.percent) / 100.0 + shift
 
     var next = List.filled(played + 2, 0.0)

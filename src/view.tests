@@ -1,5 +1,6 @@
 import ./samples {
-  Changes, Results, blocks, record_from, record_with_hits, repeated, results_after,
+  Changes, Results, blocks, mended, record_from, record_with_hits, results_after, round_of,
+  rounds_of, undercounts,
 }
 import ./scoring { Level, Range }
 import ./sight { aim_column, prose, recent_misses, visible_dots }
@@ -749,10 +750,8 @@ fn aim_screen(rounds: [Round]) -> Text {
   player.press("m")
 }
 
-const undercounts = repeated(10, [70, 70, 70, 50, 50])
-
 test "m shows which way I miss, and what a shift would have earned" {
-  screen = aim_screen(undercounts)
+  screen = aim_screen(undercounts(50))
   expect screen.contains("You aim too low") and not screen.contains("Earlier")
   expect aim_column(screen, 0) == "50 20 25.0 30 0 -20"
   expect prose(screen)
@@ -763,18 +762,15 @@ test "the calibration panel says which way I aim, wherever it has its table" {
   (counts, words) =
     each(([70, 70, 70, 50, 50], "You aim too low"), ([30, 30, 30, 50, 50], "You aim too high"))
   (columns, rows, keys) = each((80, 24, ""), (80, 24, "c"), (74, 15, "c"), (200, 60, ""))
-  var player = Player.new(
-    columns,
-    rows,
-    record: Record.of(repeated(10, counts.map(count => scoring.Count(count)))),
-  )
+  rounds = rounds_of(:fifty, 40, 60, counts.map(count => scoring.Count(count)), times: 10)
+  var player = Player.new(columns, rows, record: Record.of(rounds))
   screen = player.press(keys)
   expect_whole(screen, [words, "said    hit   rounds", "◆", "That could be luck"])
   expect read_findings(screen) == Reading { headline: "Can't tell yet" }
 }
 
 test "the chart has the last 50 rounds, with its axes named and its marks explained" {
-  screen = aim_screen(repeated(10, [200]) + undercounts)
+  screen = aim_screen(rounds_of(:fifty, 40, 60, [200], times: 10) + undercounts(50))
   expect_whole(screen, ["true count", "middle of your range", "o hit  x miss", "perfect aim"])
 
   // The table takes the first 36 columns, and the last 5 rows are below the plot.
@@ -785,7 +781,8 @@ test "the chart has the last 50 rounds, with its axes named and its marks explai
 }
 
 test "misses on both sides are overconfidence, and say nothing of aim" {
-  var player = Player.new(80, 24, record: Record.of(repeated(10, [70, 30, 70, 30, 50])))
+  rounds = rounds_of(:fifty, 40, 60, [70, 30, 70, 30, 50], times: 10)
+  var player = Player.new(80, 24, record: Record.of(rounds))
   expect player.screen().contains("You're overconfident")
   expect not player.screen().contains("You aim") and not player.screen().contains("your aim")
   screen = player.press("m")
@@ -794,29 +791,20 @@ test "misses on both sides are overconfidence, and say nothing of aim" {
 }
 
 test "a count on my low bound is a hit in the table, and tells against aiming too low" {
-  on_bound = aim_screen(repeated(10, [90, 90, 40, 40, 50]))
+  on_bound = aim_screen(rounds_of(:fifty, 40, 60, [90, 90, 40, 40, 50], times: 10))
   expect on_bound.contains("Can't tell your aim yet") and not on_bound.contains("%")
   expect aim_column(on_bound, 0) == "50 30 25.0 20 0 -140"
 
-  inside = aim_screen(repeated(10, [90, 90, 41, 41, 50]))
+  inside = aim_screen(rounds_of(:fifty, 40, 60, [90, 90, 41, 41, 50], times: 10))
   expect inside.contains("You aim too low") and aim_column(inside, 0) == aim_column(on_bound, 0)
   expect prose(inside)
     .contains("Raising your last 50 ranges by 25% would have lifted your mean from -140 to -117.")
 }
 
-// At 50%, these are so many rounds with each count.
-fn against(
-  low: scoring.Count,
-  high: scoring.Count,
-  counts: [(Size, scoring.Count)],
-) -> List<Round> {
-  counts.flat_map(((times, truth)) => {
-    List.filled(times, Round { level: :fifty, range: Range { low, high }, truth })
-  })
-}
-
 test "old misses don't keep a finding on my aim up when my ranges are only too wide" {
-  rounds = repeated(30, [30]) + against(20, 100, [(497, 70), (3, 101)])
+  rounds = rounds_of(:fifty, 40, 60, [30], times: 30)
+    + rounds_of(:fifty, 20, 100, [70], times: 497)
+    + rounds_of(:fifty, 20, 100, [101], times: 3)
   screen = aim_screen(rounds)
   expect screen.contains("Can't tell your aim yet") and not screen.contains("%")
   expect recent_misses(screen) == (3, 0)
@@ -825,16 +813,20 @@ test "old misses don't keep a finding on my aim up when my ranges are only too w
 }
 
 test "a finding on my aim needs 5 more misses that way than the other in my last 50" {
-  earlier = repeated(30, [30])
-  found = prose(aim_screen(earlier + against(40, 120, [(45, 70), (5, 39)])))
+  earlier = rounds_of(:fifty, 40, 60, [30], times: 30)
+  five_more =
+    rounds_of(:fifty, 40, 120, [70], times: 45) + rounds_of(:fifty, 40, 120, [39], times: 5)
+  found = prose(aim_screen(earlier + five_more))
   expect found.contains("You aim too high")
   expect found.contains(
     "Lowering your last 50 ranges by 40% would have lifted your mean from -202 to -40."
   )
 
   for lately in [
-    against(40, 120, [(46, 70), (4, 39)]),
-    against(40, 120, [(44, 70), (5, 39), (1, 121)]),
+    rounds_of(:fifty, 40, 120, [70], times: 46) + rounds_of(:fifty, 40, 120, [39], times: 4),
+    rounds_of(:fifty, 40, 120, [70], times: 44)
+      + rounds_of(:fifty, 40, 120, [39], times: 5)
+      + rounds_of(:fifty, 40, 120, [121], times: 1),
   ] {
     screen = aim_screen(earlier + lately)
     expect screen.contains("Can't tell your aim yet") and not screen.contains("%")
@@ -843,14 +835,14 @@ test "a finding on my aim needs 5 more misses that way than the other in my last
 
 test "it can't tell my aim from no rounds, or from three" {
   (played, figures) = each((0, "0 0 0.0 0 0"), (3, "3 0 1.5 3 0 -100"))
-  screen = aim_screen(repeated(played, [70]))
+  screen = aim_screen(rounds_of(:fifty, 40, 60, [70], times: played))
   expect screen.contains("Can't tell your aim yet") and not screen.contains("%")
   expect aim_column(screen, 0) == figures and screen.contains("mean") == (played > 0)
 }
 
 test "a small window keeps the finding, the shift and the misses, and m works only between rounds" {
   (columns, rows) = each((30, 10), (60, 20))
-  var player = Player.new(columns, rows, record: Record.of(undercounts))
+  var player = Player.new(columns, rows, record: Record.of(undercounts(50)))
   welcome = player.screen()
   expect_whole(welcome, ["m aim"])
   page = player.press("m")
@@ -878,7 +870,7 @@ test "the other keys work on the aim's page" {
 // These ranges give the longest shift and means, and the older rounds make the table its widest.
 test "every size of window shows my aim in whole phrases" {
   set_time_limit(120s)
-  far_out = Round { level: :ninety, range: Range { low: 20, high: 20 }, truth: 200 }
+  far_out = round_of(:ninety, 20, 20, 200)
   record = Record.of(List.filled(200_000, far_out))
   has_played = each(false, true)
   var player = Player.new(80, 24, record: record)
@@ -936,7 +928,8 @@ test "the aim's figures agree with a player's own notes, and its shift is the be
   columns: u8,
   rows: u8,
 ) {
-  var rounds = repeated(400, [70]) + repeated(60, [30])
+  var rounds =
+    rounds_of(:fifty, 40, 60, [70], times: 400) + rounds_of(:fifty, 40, 60, [30], times: 60)
   for _ in 0..=times % 20 { rounds.extend(drawn.first_items(30)) }
   var player = Player.new(80, 24, record: Record.of(rounds))
   _ = player.watch()
@@ -974,9 +967,10 @@ test "the aim's figures agree with a player's own notes, and its shift is the be
   )
 }
 
-const mended = repeated(10, [50, 50, 50, 65, 35])
-const overconfident_then_mended = repeated(40, [70, 30, 70, 30, 50]) + mended
-const all_misses = repeated(125, [70, 30])
+const overconfident_then_mended =
+  rounds_of(:fifty, 40, 60, [70, 30, 70, 30, 50], times: 40) + mended
+
+const all_misses = rounds_of(:fifty, 40, 60, [70, 30], times: 125)
 
 // Returns the screen for all rounds and the one for the last 50.
 fn both_views(rounds: [Round]) -> (Text, Text) {
@@ -1010,7 +1004,7 @@ test "a finding that my last 50 bear out is in their view too" {
   (rounds, reading, hits, way, mean) = each(
     (all_misses, Reading { headline: "You're overconfident", over: [50] }, 0, "wider", -100),
     (
-      repeated(250, [50]),
+      rounds_of(:fifty, 40, 60, [50], times: 250),
       Reading { headline: "You're underconfident", under: [50] },
       50,
       "narrower",
@@ -1069,7 +1063,7 @@ test "fifty misses in a row look off, even if my whole record doesn't confirm it
 }
 
 test "a level that isn't in my last 50 has no rate and no point there" {
-  at_ninety = repeated(10, [50]).map(round => Round { ..round, level: :ninety })
+  at_ninety = rounds_of(:ninety, 40, 60, [50], times: 10)
   (whole, recent) = both_views(at_ninety + mended)
   expect_whole(whole, [" 40 hits against 34.0", "Mean points 80 "])
   expect_whole(recent, [" 30 hits against 25.0", "Mean points 60 ", " 90%      -        0 "])
@@ -1078,21 +1072,21 @@ test "a level that isn't in my last 50 has no rate and no point there" {
 }
 
 test "both views have the same line on my aim" {
-  (whole, recent) = both_views(repeated(50, [70, 70, 70, 50, 50]))
+  (whole, recent) = both_views(undercounts(250))
   expect_whole(whole, ["Can't tell yet", "You aim too low", " 100 hits against 125.0"])
   expect_whole(recent, ["Can't tell yet", "You aim too low", " 20 hits against 25.0"])
 
   // This lean is too slight to be found from the last 50 alone.
-  slight = repeated(10, [90, 90, 90, 30, 30])
+  slight = rounds_of(:fifty, 40, 60, [90, 90, 90, 30, 30], times: 10)
   expect not first_screen(Record.of(slight)).contains("You aim")
-  expect both_views(undercounts + slight).1.contains("You aim too low")
+  expect both_views(undercounts(50) + slight).1.contains("You aim too low")
 }
 
 test "the last 50 are all my rounds if I have none, or three" {
   (_, empty) = both_views([])
   expect empty.contains("Can't tell yet") and not empty.contains("Mean")
 
-  (whole, recent) = both_views(repeated(3, [70]))
+  (whole, recent) = both_views(rounds_of(:fifty, 40, 60, [70], times: 3))
   for screen in [whole, recent] {
     expect_whole(screen, ["Can't tell yet", " 0 hits against 1.5", "Mean points -100 "])
   }
@@ -1131,8 +1125,8 @@ test "r does nothing from Get ready until I lock in, and my choice outlasts the 
 // short enough for its headline to move into the border.
 test "every size of window names the last 50, and shows their findings and mean whole" {
   set_time_limit(120s)
-  far_out = Round { level: :ninety, range: Range { low: 0, high: 0 }, truth: 200 }
-  too_wide = Round { level: :thirty, range: Range { low: 0, high: 200 }, truth: 100 }
+  far_out = round_of(:ninety, 0, 0, 200)
+  too_wide = round_of(:thirty, 0, 200, 100)
   rounds = List.filled_by(250, at => if at % 2 == 0 { far_out } else { too_wide })
   reading = Reading { headline: "Over- and underconfident", over: [90], under: [30] }
   record = Record.of(all_misses + rounds)
