@@ -1,19 +1,12 @@
-import ./scoring { Range, Round }
+import ./samples { Results, record_from }
 
-// Makes a record of ten rounds at each of these levels, with this many hits.
-fn record_of(hits_by_level: [(Level, Int)]) -> Record {
-  var record = Record.new()
-  for (level, hits) in hits_by_level {
-    for played in 0..10 {
-      record.add(Round {
-        level,
-        range: Range { low: 40, high: 60 },
-        truth: if played < hits { 50 } else { 70 },
-      })
-    }
-  }
-
-  record
+// Makes a record of ten rounds at each of these levels, with this many hits. A generated number of
+// hits may be more than all, or fewer than none.
+fn ten_each(hits_by_level: [(Level, Int)]) -> Record {
+  record_from(hits_by_level.map(((level, hits)) => {
+    clear_hits = hits.clamp(0, 10)
+    Results { level, clear_hits, misses: 10 - clear_hits }
+  }))
 }
 
 // The plot is 51 by 11 cells, so a column is 2% and a row is 10%.
@@ -36,13 +29,13 @@ fn markers(record: Record) -> List<(Int, Int)> {
 }
 
 test "each level's marker is at its hit rate" {
-  record = record_of([(:thirty, 0), (:fifty, 5), (:seventy, 4), (:eighty, 6), (:ninety, 10)])
+  record = ten_each([(:thirty, 0), (:fifty, 5), (:seventy, 4), (:eighty, 6), (:ninety, 10)])
   expect markers(record) == [(30, 0), (50, 50), (70, 40), (80, 60), (90, 100)]
 }
 
 test "a level that hasn't been played has no marker" {
   expect markers(Record.new()).is_empty()
-  expect markers(record_of([(:seventy, 3)])) == [(70, 30)]
+  expect markers(ten_each([(:seventy, 3)])) == [(70, 30)]
 }
 
 test "the diagonal goes from corner to corner, and the labels are under their levels" {
@@ -52,12 +45,12 @@ test "the diagonal goes from corner to corner, and the labels are under their le
 }
 
 test "a caption makes way for the curve" {
-  expect picture(record_of([(:ninety, 5)])).contains("too sure")
-  expect picture(record_of([(:ninety, 0)])).count("too") == 1
+  expect picture(ten_each([(:ninety, 5)])).contains("too sure")
+  expect picture(ten_each([(:ninety, 0)])).count("too") == 1
 }
 
 test "it can be drawn at any size" (columns: u8, rows: u8, hits: List<(Level, Int)>) {
   var frame = Frame.new((columns, rows))
-  draw(edit frame, record_of(hits))
+  draw(edit frame, ten_each(hits))
   expect frame.text().contains("◆") == (columns >= 15 and rows >= 4 and not hits.is_empty())
 }

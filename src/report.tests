@@ -1,24 +1,13 @@
 import ./samples {
-  Changes, blocks, mended, record_from, record_with_hits, results_after, rounds_of,
+  Changes, blocks, mended, record_at, record_from, record_with_hits, results_after, rounds_of,
 }
-import ./scoring { Range, Round }
-
-fn record_of(level: Level, clear_hits: Size, on_bound: Size, misses: Size) -> Record {
-  var record = Record.new()
-  for (truth, times) in [(50, clear_hits), (60, on_bound), (70, misses)] {
-    for _ in 0..times {
-      record.add(Round { level, range: Range { low: 40, high: 60 }, truth })
-    }
-  }
-
-  record
-}
+import ./scoring { Round }
 
 fn explain(record: Record) -> Text { explanation(record, Findings.of(record)) }
 
 // Narrow, honest ranges give such a record. Luck would, less than once in ten million.
 test "hits on a bound aren't put down to luck" {
-  expect explain(record_of(:thirty, 200, 180, 620))
+  expect explain(record_at(:thirty, 200, 180, 620))
     == "380 hits against 300.0 expected. That could be luck, or the 180 on a bound."
 }
 
@@ -59,7 +48,7 @@ test "luck is given as the only reason just for figures that luck could give" (
   misses: u8,
 ) {
   hits = Int(clear_hits) + on_bound
-  words = explain(record_of(level, clear_hits, on_bound, misses))
+  words = explain(record_at(level, clear_hits, on_bound, misses))
   if words.ends_with("could be luck.") {
     expect chance_by_luck(level, hits, hits + misses) > 0.00001
   }
@@ -89,8 +78,8 @@ test "a level that luck can't explain is in the headline, whatever the other lev
   by_level = results_after(changes)
   shown = panel(record_from(by_level))
   says_both = shown.contains("Over- and underconfident")
-  for at, results in by_level {
-    level = Level.all[at]
+  for results in by_level {
+    level = results.level
     promised = level.percent * results.rounds()
     if 100 * results.hits() < promised
         and chance_by_luck(level, results.hits(), results.rounds()) < beyond_luck {
@@ -107,8 +96,8 @@ test "a level that luck can't explain is in the headline, whatever the other lev
 test "luck is given as the only reason just where it could explain every level" (changes: Changes) {
   by_level = results_after(changes)
   if explain(record_from(by_level)).ends_with("could be luck.") {
-    for at, results in by_level {
-      expect chance_by_luck(Level.all[at], results.hits(), results.rounds()) > beyond_luck
+    for results in by_level {
+      expect chance_by_luck(results.level, results.hits(), results.rounds()) > beyond_luck
     }
   }
 }

@@ -28,8 +28,8 @@ pub fn undercounts(rounds: Size) -> List<Round> {
 // Fifty rounds with nothing to find: 30 hits, and 10 misses on each side.
 pub const mended = rounds_of(:fifty, 40, 60, [50, 50, 50, 65, 35], times: 10)
 
-// How one level's rounds went.
-pub data Results { clear_hits: Size = 0, on_bound: Size = 0, misses: Size = 0 }
+// How one level's rounds went, all with the range 40 to 60.
+pub data Results { level: Level, clear_hits: Size = 0, on_bound: Size = 0, misses: Size = 0 }
 
 pub fn Results.hits(self) -> Int { @clear_hits + @on_bound }
 
@@ -37,8 +37,8 @@ pub fn Results.rounds(self) -> Int { @hits() + @misses }
 
 pub fn record_from(by_level: [Results]) -> Record {
   var record = Record.new()
-  for at, results in by_level {
-    level = Level.all[at]
+  for results in by_level {
+    level = results.level
     for _ in 0..results.clear_hits { record.add(round_of(level, 40, 60, 50)) }
     for _ in 0..results.on_bound { record.add(round_of(level, 40, 60, 60)) }
     for _ in 0..results.misses { record.add(round_of(level, 40, 60, 70)) }
@@ -47,9 +47,20 @@ pub fn record_from(by_level: [Results]) -> Record {
   record
 }
 
+pub fn record_at(
+  level: Level,
+  clear_hits: Size = 0,
+  on_bound: Size = 0,
+  misses: Size = 0,
+) -> Record {
+  record_from([Results { level, clear_hits, on_bound, misses }])
+}
+
 // The hits are for 30, 50, 70, 80 and 90%.
 pub fn record_with_hits(hits: [Int], rounds_each: Int = 100) -> Record {
-  record_from(hits.map(count => Results { clear_hits: count, misses: rounds_each - count }))
+  record_from(Level.all.map(level => {
+    Results { level, clear_hits: hits[Int(level)], misses: rounds_each - hits[Int(level)] }
+  }))
 }
 
 // Moving hits leaves the total as it was, so the errors that it makes cancel out.
@@ -63,8 +74,11 @@ pub type Changes = List<Change> where it.size <= 6
 
 // Starts from 100 perfectly calibrated rounds at each level.
 pub fn results_after(changes: Changes) -> List<Results> {
-  var by_level =
-    Level.all.map(level => Results { clear_hits: level.percent, misses: 100 - level.percent })
+  var by_level = Level.all.map(level => Results {
+    level,
+    clear_hits: level.percent,
+    misses: 100 - level.percent,
+  })
 
   for change in changes {
     match change {
@@ -88,15 +102,12 @@ pub fn results_after(changes: Changes) -> List<Results> {
   by_level
 }
 
-// A block is ten rounds at each level, with these hits. Its misses fall on both sides in turn.
+// A block is ten rounds at each level, from 30% up, with these hits on the range 40 to 60. Its
+// misses fall on both sides in turn.
 pub fn blocks(times: Size, hits: [Int]) -> List<Round> {
   List.filled_by(times * 50, at => {
     level = at / 10 % Level.all.size
-    round_of(
-      Level.all[level],
-      40,
-      60,
-      if at % 10 < hits[level] { 50 } else if at % 2 == 0 { 70 } else { 30 },
-    )
+    truth = if at % 10 < hits[level] { 50 } else if at % 2 == 0 { 70 } else { 30 }
+    round_of(Level.all[level], 40, 60, truth)
   })
 }

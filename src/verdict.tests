@@ -1,12 +1,4 @@
-import ./samples { round_of }
-
-fn record_at(level: Level, hits: Size = 0, on_bound: Size = 0, misses: Size = 0) -> Record {
-  var record = Record.new()
-  for _ in 0..hits { record.add(round_of(level, 40, 60, 50)) }
-  for _ in 0..on_bound { record.add(round_of(level, 40, 60, 60)) }
-  for _ in 0..misses { record.add(round_of(level, 40, 60, 70)) }
-  record
-}
+import ./samples { record_at, round_of }
 
 fn verdict_for(level: Level, hits: Size = 0, on_bound: Size = 0, misses: Size = 0) -> Verdict {
   of(record_at(level, hits, on_bound, misses))

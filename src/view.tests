@@ -1,8 +1,8 @@
 import ./samples {
-  Changes, Results, blocks, mended, record_from, record_with_hits, results_after, round_of,
-  rounds_of, undercounts,
+  Changes, Results, blocks, mended, record_at, record_from, record_with_hits, results_after,
+  round_of, rounds_of, undercounts,
 }
-import ./scoring { Level, Range }
+import ./scoring { Level }
 import ./sight { aim_column, prose, recent_misses, visible_dots }
 
 // Runs the view with no terminal. A cloud is up from the moment that it's drawn.
@@ -87,7 +87,8 @@ test "every dot can be seen in its place, and nothing else shares the screen" (
   warning: Text,
   was_on_curve: Bool,
 ) {
-  var player = Player.new(Int(columns) + 30, rows / 4 + 10, seed, record_at_fifty(4, 6))
+  var player =
+    Player.new(Int(columns) + 30, rows / 4 + 10, seed, record_at(:fifty, clear_hits: 4, misses: 6))
   player.app.warning = warning
   _ = player.press(if was_on_curve { "c " } else { " " })
   flash = player.wait(get_ready_time)
@@ -323,16 +324,6 @@ test "Esc goes back to the answer from the curve, the aim and the dots" {
   expect player.screen() == answer
 }
 
-fn record_at_fifty(hits: Int, misses: Int) -> Record {
-  var record = Record.new()
-  for played in 0..hits + misses {
-    truth = if played < hits { 50 } else { 70 }
-    record.add(Round { level: :fifty, range: Range { low: 40, high: 60 }, truth })
-  }
-
-  record
-}
-
 test "the verdict is shown with its reason and the curve" {
   (hits, misses, headline, figures, advice) = each(
     (4, 6, "Can't tell yet", " 50%    40%       10", "could be luck"),
@@ -340,7 +331,7 @@ test "the verdict is shown with its reason and the curve" {
     (38, 2, "You're underconfident", " 50%    95%       40", "narrower"),
   )
 
-  var player = Player.new(80, 24, record: record_at_fifty(hits, misses))
+  var player = Player.new(80, 24, record: record_at(:fifty, clear_hits: hits, misses: misses))
   screen = player.screen()
   expect screen.contains(headline) and screen.contains(figures) and screen.contains("◆")
   expect screen.contains("{hits} hits against {(hits + misses) / 2}.0 expected.")
@@ -428,9 +419,13 @@ test "one level can be off while the total is as expected" {
 }
 
 test "hits on a bound don't get a level marked" {
-  others = [44, 62, 72, 84].map(hits => Results { clear_hits: hits, misses: 100 - hits })
-  screen =
-    first_screen(record_from([Results { clear_hits: 30, on_bound: 28, misses: 42 }] + others))
+  screen = first_screen(record_from([
+    Results { level: :thirty, clear_hits: 30, on_bound: 28, misses: 42 },
+    Results { level: :fifty, clear_hits: 44, misses: 56 },
+    Results { level: :seventy, clear_hits: 62, misses: 38 },
+    Results { level: :eighty, clear_hits: 72, misses: 28 },
+    Results { level: :ninety, clear_hits: 84, misses: 16 },
+  ]))
   expect read_findings(screen) == Reading { headline: "Can't tell yet" }
   expect screen.contains(" 30%    58%      100")
   expect read_explanation(screen).ends_with("That could be luck, or the 28 on a bound.")
@@ -529,7 +524,7 @@ test "the session's mean covers just this session, and the other mean covers eve
     each((80, 24, "", "Mean points"), (40, 24, "", "Mean points"), (30, 10, "c", "Mean"))
 
   // Each of these 10 hits is worth 100.
-  var player = Player.new(columns, rows, record: record_at_fifty(10, 0)), points = 0
+  var player = Player.new(columns, rows, record: record_at(:fifty, clear_hits: 10)), points = 0
   before = player.press(keys)
   expect before.contains("Mean points 100") and not before.contains("session")
 
@@ -620,7 +615,7 @@ fn expect_panel_figures(screen: Str, notes: [Noted]) {
 }
 
 test "the verdict follows the whole record as it grows, in either layout" {
-  var player = Player.new(each(80, 40), 24, record: record_at_fifty(1, 9))
+  var player = Player.new(each(80, 40), 24, record: record_at(:fifty, clear_hits: 1, misses: 9))
   expect player.screen().contains("Can't tell yet")
 
   // Two misses alone could be luck.
@@ -640,7 +635,7 @@ test "the verdict follows the whole record as it grows, in either layout" {
 }
 
 test "in a small window, c shows the curve until the next round" {
-  var player = Player.new(30, 10, record: record_at_fifty(4, 6))
+  var player = Player.new(30, 10, record: record_at(:fifty, clear_hits: 4, misses: 6))
   expect not player.screen().contains("◆")
   curve = player.press("c")
   expect curve.contains("◆")
@@ -996,7 +991,7 @@ test "r shows that I've mended my ranges" {
   expect read_findings(recent) == Reading { headline: "Can't tell yet" }
   expect read_explanation(recent) == "30 hits against 25.0 expected. That could be luck."
   expect_whole(recent, [" 50%    60%       50 ", "Mean points 60 ", "◆"])
-  expect curve_of(recent) == curve_of(first_screen(record_at_fifty(6, 4)))
+  expect curve_of(recent) == curve_of(first_screen(record_at(:fifty, clear_hits: 6, misses: 4)))
   expect curve_of(recent) != curve_of(whole)
 }
 
