@@ -4,13 +4,18 @@
 // times each cloud by the screen alone, and checks every round that's saved against those times.
 import extra/tui
 import server/scenarios { HostProcess, read_file, start_command, wait }
+import ./keystrokes { ctrl_z, enter }
 import ./sight { prose, visible_dots }
 
 pub const tick = 10ms
 const time_to_save = 200ms
 const history = "history.json"
 
-pub const ctrl_z = "\x1a"
+// The program asks for the terminal's status, and the reply confirms all that was sent before.
+pub const status_request = "\x1b[5n"
+pub const status_reply = "\x1b[0n"
+
+pub const clears_screen = "\x1b[2J"
 const enters_screen = "\x1b[?1049h"
 pub const leaves_screen = "\x1b[?1049l"
 
@@ -59,7 +64,7 @@ fn Connection.is_running(self) -> Bool {
 // Presses Enter, and checks the round if one is saved.
 pub fn Connection.lock_in(edit self) {
   @stall_until_resumed()
-  @process.type_text("\r")
+  @process.type_text(enter)
   @stall(time_to_save)
   if (read_file(history) else "").split_text(`"truth":`).get(@scored.size + 1) is some(saved) {
     @check_round(saved.cut('}').0.to_int() else panic("{saved} has no count"))
@@ -114,7 +119,7 @@ pub fn Connection.let_through(edit self, text: Str) { @reply(@show(@held_back_th
 pub fn Connection.suspend_and_lose_replies(edit self) {
   @press(ctrl_z)
   while @held_back().contains(leaves_screen) {
-    @lost_replies += @show(@held_back_through(leaves_screen)).count("\x1b[0n")
+    @lost_replies += @show(@held_back_through(leaves_screen)).count(status_reply)
   }
 }
 

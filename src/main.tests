@@ -9,7 +9,8 @@ import server/scenarios {
   HostProcess, becomes_true, main_host, read_file, run_command, start_command, wait, write_file,
   power_loss, set_disk_fault,
 }
-import ./connection { Connection, ctrl_z, leaves_screen }
+import ./connection { Connection, clears_screen, leaves_screen, status_reply, status_request }
+import ./keystrokes { ctrl_c, ctrl_l, ctrl_z, enter, set_0_to_0, set_200_to_200, set_30_to_71 }
 import ./scoring { Level }
 import ./sight { aim_column, prose, visible_dots }
 
@@ -41,7 +42,7 @@ fn start(arguments: Str = "") -> HostProcess {
 
 fn play_round(process: HostProcess) {
   press(process, " ", "enter lock in")
-  press(process, "\r", "Points:")
+  press(process, enter, "Points:")
 }
 
 fn quit(process: HostProcess) -> Int? {
@@ -59,7 +60,7 @@ test "a round is kept however the program ends, and the next session goes on fro
     match each(0..4) {
       0 => expect quit(first) == 0
       1 => {
-        first.type_text("\x03")
+        first.type_text(ctrl_c)
         expect first.wait_for_exit(5s) == 130
       }
       2 => first.signal(:term)
@@ -104,7 +105,7 @@ test "each session has clouds of its own, and a whole UUID" with scenarios {
       press(process, " ", "◉")
       clouds.add(screen(process))
       press(process, "", "enter lock in")
-      press(process, "\r", "Points:")
+      press(process, enter, "Points:")
     }
 
     ids = (read_file(usual_file) else "").split('"').filter(word => word.count("-") == 4)
@@ -118,7 +119,7 @@ test "a session that's stopped while it saves doesn't hang another, and neither 
     (stopped, other) = (start(), start())
     press(stopped, " ", "enter lock in")
     set_disk_fault(:slow(200ms))
-    stopped.type_text("\r")
+    stopped.type_text(enter)
     wait(100ms)
     stopped.signal(:stop)
     set_disk_fault(:ok)
@@ -135,7 +136,7 @@ test "sessions that lock in at the same moment keep all of their rounds" with sc
     processes = [start(), start(), start()]
     for _ in 0..2 {
       for process in processes { press(process, " ", "enter lock in") }
-      for process in processes { process.type_text("\r") }
+      for process in processes { process.type_text(enter) }
       for process in processes { press(process, "", "Points:") }
     }
 
@@ -190,7 +191,7 @@ test "the view of my last 50 follows my play, and the next session starts on all
     wait(1s)
     expect screen(first) == question and read_file("mended.json") == saved
 
-    press(first, "hhhhhhh\r", "sure of 0 to 0")
+    press(first, set_0_to_0 + enter, "sure of 0 to 0")
     answer = screen(first)
     expect answer.contains("Last 50") and answer.contains(" 29 hits against ")
     below_heading = answer.cut_text("said    hit   rounds").1 else panic("there's no table")
@@ -216,13 +217,13 @@ test "rounds go in the order that they were saved, even when sessions ran at the
   set_time_limit(120s)
   with_machine(() => {
     (first, second) = (start(), start())
-    (to_0, to_200) = ("h".repeat(7), "f".repeat(16))
-    for (process, keys, times) in [(first, to_0, 1), (second, to_200, 1), (first, to_0, 50)] {
+    turns = [(first, set_0_to_0, 1), (second, set_200_to_200, 1), (first, set_0_to_0, 50)]
+    for (process, keys, times) in turns {
       // Watching the screen through so many rounds would be slow, so this just waits.
       for _ in 0..times {
         process.type_text(" ")
         wait(5s)
-        process.type_text("{keys}\r")
+        process.type_text(keys + enter)
         wait(1s)
       }
     }
@@ -254,7 +255,7 @@ test "the answer is shown only once its round would survive a power loss" with s
     process = start()
     press(process, " ", "enter lock in")
     set_disk_fault(:slow(200ms))
-    process.type_text("\r")
+    process.type_text(enter)
     for _ in 0..1000 {
       if screen(process).contains("Points:") { break }
       wait(10ms)
@@ -270,7 +271,7 @@ test "a round is kept if the key that ends the program comes right behind Enter"
   with_machine(() => {
     process = start()
     press(process, " ", "enter lock in")
-    (keys, exit_code) = each(("\rq", 0), ("\r\x03", 130))
+    (keys, exit_code) = each((enter + "q", 0), (enter + ctrl_c, 130))
     process.type_text(keys)
     expect process.wait_for_exit(5s) == exit_code and saved_rounds() == 1
   })
@@ -284,7 +285,7 @@ test "the file holds the round as it was played" with scenarios {
     press(process, "", "enter lock in")
     level = Level.all.first_where(level => screen(process).contains("Be {level.percent}% sure"))
       else panic("no level is named")
-    press(process, "ak\r", "Points:")
+    press(process, set_30_to_71 + enter, "Points:")
     round = `[{"level":"` + level.name + `","range":{"low":30,"high":71},"truth":` + "{seen}" + `}]`
     expect (read_file(usual_file) else "").contains(round)
   })
@@ -300,7 +301,7 @@ test "a save that failed is tried again however the program ends" with scenarios
     main_host().edit_disk(disk => disk.free_bytes = 1_000_000)
     match each(0..4) {
       0 => process.type_text("q")
-      1 => process.type_text("\x03")
+      1 => process.type_text(ctrl_c)
       2 => process.signal(:term)
       else => process.signal(:hup)
     }
@@ -356,13 +357,13 @@ test "Ctrl-Z at any moment of a round leaves its count as it was seen" with scen
     ticks_before = each(0, 5, 6, 7, 13, 14)
     var counts = List<Int>()
     for ticks in 0..40 {
-      if ticks == ticks_before { process.type_text("\x1a") }
+      if ticks == ticks_before { process.type_text(ctrl_z) }
       wait(100ms)
       seen = visible_dots(frame(process)).size
       if seen > 0 { counts.push(seen) }
     }
 
-    press(process, "\r", "Points:")
+    press(process, enter, "Points:")
     expect counts.size == 8 and counts.all(seen => screen(process).contains(" {seen} dots."))
   })
 }
@@ -377,7 +378,7 @@ test "a resize while the program is stopped in a flash keeps nothing" with scena
     (columns, rows) = each((80, 23), (79, 24))
     process.resize(columns, rows)
     process.signal(:cont)
-    press(process, "\r", "doesn't count")
+    press(process, enter, "doesn't count")
     expect quit(process) == 0 and saved_rounds() == 0
   })
 }
@@ -408,7 +409,7 @@ test "a stop before the flash doesn't use up its time" with scenarios {
     wait(300ms)
     expect visible_dots(frame(process)).size == seen
     press(process, "", "enter lock in")
-    press(process, "\r", " {seen} dots.")
+    press(process, enter, " {seen} dots.")
   })
 }
 
@@ -452,7 +453,7 @@ fn Onlooker.look(edit self) -> Text {
   if text.contains("◉") { @flash_counts.push(visible_dots(shown).size) }
   if text.contains("lock in") {
     expect tick * @flash_counts.size >= 800ms
-    return "\r"
+    return enter
   }
 
   if text.contains("Points:") and not @flash_counts.is_empty() {
@@ -558,7 +559,7 @@ test "Enter right behind the terminal's first confirmation is too late" with sce
   with_machine(() => {
     process = start()
     press(process, " ", "enter lock in")
-    press(process, "\x1b[0n\r", "didn't confirm the flash in time")
+    press(process, status_reply + enter, "didn't confirm the flash in time")
     expect quit(process) == 0 and saved_rounds() == 0
   })
 }
@@ -631,14 +632,14 @@ test "with no stall, a flash takes 0.8 s, whether or not the terminal confirms i
 }
 
 // A few ways that can matter for a stall to end partway through the output.
-const stopping_points: List<Text> = ["\x1b[5n", "\x1b[2J", "◉", leaves_screen]
+const stopping_points: List<Text> = [status_request, clears_screen, "◉", leaves_screen]
 
 fn Connection.act_at_random(edit self, edit rng: Rng) {
   match rng.below(8) {
     0..=2 => @press(" ")
     3 => @press(ctrl_z)
     4 => @suspend_and_lose_replies()
-    5 => @press("\x0c")  // Ctrl-L
+    5 => @press(ctrl_l)
     6 => @resize(78 + rng.below(3), 24)
     else => {}
   }
@@ -694,18 +695,18 @@ test "a reply that the shell took is asked for again" with scenarios {
     expect screen(process).contains("◉")
 
     if each(true, false) {
-      process.type_text("\x1a")
+      process.type_text(ctrl_z)
     } else {
       process.signal(:stop)
       wait(1s)
       process.signal(:cont)
     }
 
-    expect becomes_true(5s, () => process.terminal_output().count("\x1b[5n") == 3)
+    expect becomes_true(5s, () => process.terminal_output().count(status_request) == 3)
     process.type_text(player.catch_up(process.terminal_output().bytes))
 
     // That could have been the first reply, only late.
-    expect becomes_true(5s, () => process.terminal_output().count("\x1b[5n") == 4)
+    expect becomes_true(5s, () => process.terminal_output().count(status_request) == 4)
     press(process, player.catch_up(process.terminal_output().bytes), "enter lock in")
   })
 }
@@ -713,7 +714,7 @@ test "a reply that the shell took is asked for again" with scenarios {
 test "I can quit while a lost confirmation keeps the dots up" with scenarios {
   with_machine(() => {
     process = start()
-    process.type_text("\x1b[0n")
+    process.type_text(status_reply)
     press(process, " ", "◉")
     wait(10s)
     expect screen(process).contains("◉") and quit(process) == 0 and saved_rounds() == 0
@@ -738,7 +739,7 @@ test "the terminal is put back after q, Ctrl-C and SIGTERM"
   run_as_written()  // If the key or the signal were lost, the program would rightly keep running.
   Stdin.after(1s, " ")
   if each(true, false) {
-    (key, exit_code) = each(("q", 0), ("\x03", 130))
+    (key, exit_code) = each(("q", 0), (ctrl_c, 130))
     Stdin.after(3s, key)
     expect main() == exit_code
   } else {

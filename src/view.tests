@@ -1,3 +1,7 @@
+import ./keystrokes {
+  down, enter, left, nudges_from, right, set_0_to_0, set_0_to_200, set_190_to_200, set_30_to_30,
+  set_30_to_71, up,
+}
 import ./samples {
   Changes, Results, blocks, mended, record_at, record_from, record_with_hits, results_after,
   round_of, rounds_of, undercounts,
@@ -63,7 +67,7 @@ test "the dots show for a moment, and vanish before the level is named" {
   expect player.wait(599ms).trim() == "Get ready"
   flash = player.wait(1ms)
   expect flash.count(dot) >= 20 and flash.replace(dot, "").is_blank()
-  expect player.press(" \raf") == flash and player.wait(799ms) == flash
+  expect player.press(" {enter}af") == flash and player.wait(799ms) == flash
 
   question = player.wait(1ms)
   expect question.count(dot) == 0 and question.contains("% sure: 40 to 70 dots")
@@ -76,7 +80,7 @@ test "in any window, the count is the number of dots on the screen" (
 ) {
   var player = Player.new(Int(columns) + 30, rows / 4 + 10, seed)
   seen = player.watch()
-  expect player.press("\r").contains("{seen} dots.")
+  expect player.press(enter).contains("{seen} dots.")
   expect player.app.game.rounds.map(round => round.truth) == [seen]
 }
 
@@ -112,7 +116,7 @@ test "a dot can be seen in every spot, up to the edges and the corners" {
 test "a window that's too small shows no dots, and scores nothing" {
   var player = Player.new(each(0, 1, 2, 29, 80), each(0, 1, 2, 9))
   expect player.watch() == 0
-  _ = player.press("\r")
+  _ = player.press(enter)
   expect player.app.game.rounds.is_empty()
   expect player.resize(80, 24).contains("at least 30 by 10")
 }
@@ -129,12 +133,12 @@ test "a question is withdrawn, with its reason, if its cloud's time is taken bac
   var player = Player.new(columns, rows)
   _ = player.watch()
   player.time_up = 0s
-  expect prose(player.press("\r"))
+  expect prose(player.press(enter))
     .contains("The terminal didn't confirm the flash in time, so that round doesn't count.")
   expect player.app.game.rounds.is_empty()
 
   seen = player.watch()
-  expect player.press("\r").contains("{seen} dots.")
+  expect player.press(enter).contains("{seen} dots.")
 }
 
 test "a cloud fits the terminal, even before the library has heard of a resize" {
@@ -147,7 +151,7 @@ test "a cloud fits the terminal, even before the library has heard of a resize" 
   expect seen.all(((column, row)) => column < columns and row < rows)
 
   _ = player.wait(flash_time)
-  expect player.press("\r").contains("{seen.size} dots.")
+  expect player.press(enter).contains("{seen.size} dots.")
 }
 
 type Step = press_space | press_enter | wait(ms: u8) | finish_timer | resize(columns: u8, rows: u8)
@@ -161,7 +165,7 @@ test "whatever happens, a round's count is what every frame of its flash showed"
     rounds_before = player.app.game.rounds.size
     screen = match step {
       :press_space => player.press(" ")
-      :press_enter => player.press("\r")
+      :press_enter => player.press(enter)
       :wait(ms) => player.wait(Duration.from_ms(ms))
       :finish_timer => player.wait(1s)
       :resize(columns, rows) => player.resize(columns / 2 + 20, rows / 8 + 8)
@@ -189,10 +193,10 @@ test "each key moves its bound" {
     ("j", "40 to 69"),
     ("k", "40 to 71"),
     ("l", "40 to 80"),
-    ("\x1b[D", "39 to 69"),
-    ("\x1b[C", "41 to 71"),
-    ("\x1b[A", "39 to 71"),
-    ("\x1b[B", "41 to 69"),
+    (left, "39 to 69"),
+    (right, "41 to 71"),
+    (up, "39 to 71"),
+    (down, "41 to 69"),
   )
 
   var player = Player.new(30, 10)
@@ -206,11 +210,11 @@ test "no line of a round is cut off in a small window" {
   expect not player.screen().contains("…")
 
   seen = player.watch()
-  question = player.press("hhhh")
+  question = player.press(set_30_to_30)
   expect not question.contains("…") and question.contains("30 to 30")
   expect ["a s d f", "h j k l", "← →", "↑ ↓"].all(keys => question.contains(keys))
 
-  answer = player.press("\r")
+  answer = player.press(enter)
   expect not answer.contains("…") and answer.contains("{seen} dots.")
   expect number_after(answer.replace("│", " "), "Points: ") == 200 - 20 * (seen - 30).abs()
 }
@@ -234,7 +238,7 @@ fn expect_whole_round(columns: Int, rows: Int, seed: u64, keys: Str, warning: St
   expect_whole(question, ["a s d f low  -10 -1 +1 +10", "h j k l high -10 -1 +1 +10"])
   expect_whole(question, ["← → slide", "↑ ↓ widen, narrow"])
 
-  answer = player.press("\r")
+  answer = player.press(enter)
   round = player.app.game.rounds[0]
   expect_whole(answer, ["{seen} dots.", "% sure of {round.range.low} to {round.range.high}"])
   expect_whole(answer, [
@@ -259,7 +263,7 @@ test "every size of window shows whole phrases" {
   set_time_limit(120s)
   for columns in 30..=80 {
     for rows in [10, 11, 12, 13, 14, 15, 19, 20] {
-      expect_whole_round(columns, rows, u64(columns), "f".repeat(16) + "a", "")
+      expect_whole_round(columns, rows, u64(columns), set_190_to_200, "")
     }
   }
 }
@@ -271,7 +275,7 @@ test "any round is shown in whole phrases, with or without a warning" (
   presses: List<u8>,
   has_warning: Bool,
 ) {
-  keys = presses.first_items(30).map(key => "{Char("asdfhjkl"[key % 8])}").join("")
+  keys = nudges_from(presses.first_items(30))
   expect_whole_round(
     columns / 4 + 30,
     rows / 16 + 10,
@@ -284,12 +288,12 @@ test "any round is shown in whole phrases, with or without a warning" (
 test "the answer says how the range did" {
   var player = Player.new(80, 24)
   seen = player.watch()
-  missed = player.press("hhhhhhh\r")
+  missed = player.press(set_0_to_0 + enter)
   expect missed.contains("{seen} dots. Missed by {seen}.")
   expect missed.contains("Points: {200 - 20 * seen} = 200 - 0 for width - {20 * seen} for the miss")
 
   _ = player.watch()
-  expect player.press("aaaallllllllllllll\r").contains("Hit!")
+  expect player.press(set_0_to_200 + enter).contains("Hit!")
 }
 
 // The number line has a column for each count here, after two for the border and the padding.
@@ -297,9 +301,9 @@ test "the number line marks the range as it's set, and then the count" {
   from_30_to_71 = List.filled_by(42, i => 2 + 30 + i)
   var player = Player.new(205, 24)
   seen = player.watch()
-  expect columns_of('█', player.press("ak")) == from_30_to_71
+  expect columns_of('█', player.press(set_30_to_71)) == from_30_to_71
 
-  answer = player.press("\r")
+  answer = player.press(enter)
   expect columns_of('█', answer) == from_30_to_71
   expect columns_of('▼', answer) == [2 + seen]
 }
@@ -318,7 +322,7 @@ fn columns_of(mark: Char, screen: Str) -> List<Int> {
 test "Esc goes back to the answer from the curve, the aim and the dots" {
   var player = Player.new(80, 24)
   _ = player.watch()
-  answer = player.press("\r")
+  answer = player.press(enter)
   expect player.press(each("c", "m", "v")) != answer
   player.session.send_event(:key(:escape, :plain))
   expect player.screen() == answer
@@ -456,7 +460,7 @@ test "a level can point against the whole record, and the smallest window shows 
 
   // There's a row less after a round, since the keys take two.
   _ = player.watch()
-  curve = player.press("\rc")
+  curve = player.press(enter + "c")
   expect read_findings(curve) == reading and curve.contains("◆") and curve.contains(", session ")
 }
 
@@ -509,7 +513,7 @@ test "every window shows the same findings" (
     Player.new(columns / 2 + 30, rows / 8 + 10, record: record_from(results_after(changes)))
   if has_played {
     _ = player.watch()
-    _ = player.press("\r")
+    _ = player.press(enter)
   }
 
   if has_warning { player.app.warning = "Not saved" }
@@ -531,7 +535,7 @@ test "the session's mean covers just this session, and the other mean covers eve
   for played in 1..=2 {
     points += 200 - 20 * player.watch()
     overall = (1000 + points).mul_div(1, 10 + played, :half_even) else panic("it's small")
-    screen = player.press("hhhhhhh\r{keys}")
+    screen = player.press(set_0_to_0 + enter + keys)
     expect screen.contains("{label} {overall}, session {points / played} ") and screen.contains("◆")
   }
 }
@@ -583,7 +587,7 @@ test "the figures on the screen agree with a player's own notes" (
 
   for presses in turns {
     seen = player.watch()
-    question = player.press(presses.map(key => "{Char("asdfhjkl"[key % 8])}").join(""))
+    question = player.press(nudges_from(presses))
     low = number_after(question, "sure: ")
     high = number_after(question, "sure: {low} to ")
     noted = Noted { percent: number_after(question, "Be "), low, high, seen }
@@ -591,7 +595,7 @@ test "the figures on the screen agree with a player's own notes" (
     expect number_after(question, "Round ") == notes.size
     expect number_after(question, "A hit scores ") == Noted { ..noted, seen: low }.points()
 
-    answer = player.press("\r")
+    answer = player.press(enter)
     expect number_after(answer, "Round ") == notes.size
     expect answer.contains(" {seen} dots. ") and answer.contains("Hit!") == noted.is_hit()
     expect answer.contains("{noted.percent}% sure of {low} to {high} ")
@@ -621,14 +625,14 @@ test "the verdict follows the whole record as it grows, in either layout" {
   // Two misses alone could be luck.
   for _ in 0..2 {
     _ = player.watch()
-    _ = player.press("hhhhhhh\r")
+    _ = player.press(set_0_to_0 + enter)
   }
 
   expect player.screen().contains("You're overconfident")
 
   for _ in 0..5 {
     _ = player.watch()
-    _ = player.press("aaaallllllllllllll\r")
+    _ = player.press(set_0_to_200 + enter)
   }
 
   expect player.screen().contains("Can't tell yet")
@@ -653,7 +657,7 @@ test "a failed save is shown with the answer and with the curve, in any window" 
   var player = Player.new(Int(columns) + 30, rows / 4 + 10)
   _ = player.watch()
   player.app.warning = "Not saved: the disk is full, and this goes on for longer than a row"
-  expect player.press("\r").contains("Not saved") and player.press("c").contains("Not saved")
+  expect player.press(enter).contains("Not saved") and player.press("c").contains("Not saved")
   expect player.frame().runs().any(row => row.any(run => {
     run.text.contains("Not saved") and run.style.color is :red and run.style.background is :usual
   }))
@@ -674,7 +678,7 @@ test "v shows the same dots again, but only after the answer and in the same win
   seen = visible_dots(player.frame())
   _ = player.wait(flash_time)
   expect player.press("v").count(dot) == 0
-  expect player.press("\rv") == flash and visible_dots(player.frame()) == seen
+  expect player.press(enter + "v") == flash and visible_dots(player.frame()) == seen
   expect player.press("v").contains("Points")
   expect player.press("v") == flash and player.resize(60, 24).contains("Points")
 }
@@ -850,13 +854,13 @@ test "a small window keeps the finding, the shift and the misses, and m works on
   expect flash.contains(dot) and player.press("m") == flash
   question = player.wait(flash_time)
   expect not question.contains("m aim") and player.press("m") == question
-  expect_whole(player.press("\r"), ["Points:", "m aim"])
+  expect_whole(player.press(enter), ["Points:", "m aim"])
 }
 
 test "the other keys work on the aim's page" {
   var player = Player.new(80, 24)
   seen = player.watch()
-  page = player.press("\rm")
+  page = player.press(enter + "m")
   expect_whole(page, ["space flash", "c curve", "m back", "v view dots", "q quit"])
   expect player.press("c").contains("Calibration") and player.press("m") == page
   expect player.press("v").count(dot) == seen and player.press("m") == page
@@ -871,7 +875,7 @@ test "every size of window shows my aim in whole phrases" {
   var player = Player.new(80, 24, record: record)
   if has_played {
     _ = player.watch()
-    _ = player.press("hhhhhhh\r")
+    _ = player.press(set_0_to_0 + enter)
     player.app.warning = long_warning
   }
 
@@ -928,7 +932,7 @@ test "the aim's figures agree with a player's own notes, and its shift is the be
   for _ in 0..=times % 20 { rounds.extend(drawn.first_items(30)) }
   var player = Player.new(80, 24, record: Record.of(rounds))
   _ = player.watch()
-  answer = player.press("\r")
+  answer = player.press(enter)
   screen = player.press("m")
   for words in ["You aim too low", "You aim too high"] {
     expect answer.contains(words) == screen.contains(words)
@@ -1113,7 +1117,7 @@ test "r does nothing from Get ready until I lock in, and my choice outlasts the 
   question = player.wait(flash_time)
   expect question.contains("Last 50") == is_recent and player.press("r") == question
   expect not question.words().has("r")
-  expect player.press("\r").contains("Last 50") == is_recent
+  expect player.press(enter).contains("Last 50") == is_recent
 }
 
 // These give the longest headline and a long mean. At 20 rows, a panel under the round can be
@@ -1131,7 +1135,7 @@ test "every size of window names the last 50, and shows their findings and mean 
       var player = Player.new(columns, rows, record: record)
       if has_played {
         _ = player.watch()
-        _ = player.press("hhhhhhh\r")
+        _ = player.press(set_0_to_0 + enter)
       }
 
       player.app.warning = warning
@@ -1169,12 +1173,12 @@ test "r works and is listed just where the panel is between rounds, and twice un
   var player = Player.new(80, 24, record: Record.of(overconfident_then_mended))
   if has_played {
     _ = player.watch()
-    _ = player.press("\r")
+    _ = player.press(enter)
   }
 
   for move in moves {
     screen = match move {
-      :key(choice) => player.press("{Char(" \rcmvr"[choice % 6])}")
+      :key(choice) => player.press([" ", enter, "c", "m", "v", "r"][choice % 6])
       :finish_timer => player.wait(1s)
       :resize(columns, rows) => player.resize(columns / 4 + 30, rows / 16 + 10)
     }
@@ -1208,7 +1212,7 @@ test "the last 50's figures agree with a player's own notes and the aim's page, 
   _ = player.press("r")
   for _ in 0..2 {
     _ = player.watch()
-    recent = player.press("\r")
+    recent = player.press(enter)
     notes = (rounds + player.app.game.rounds).last_items(50).map(round => Noted.of(round))
     expect_panel_figures(recent, notes)
     expect_column(aim_column(player.press("m"), 0), notes)
