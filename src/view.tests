@@ -2,62 +2,16 @@ import ./keystrokes {
   down, enter, left, nudges_from, right, set_0_to_0, set_0_to_200, set_190_to_200, set_30_to_30,
   set_30_to_71, up,
 }
+import ./notebook { Noted, best_percent, expect_column, expect_panel_figures, is_mean_points }
+import ./player { Player, aim_screen, both_views, first_screen }
 import ./samples {
   Changes, Results, blocks, mended, record_at, record_from, record_with_hits, results_after,
   round_of, rounds_of, undercounts,
 }
 import ./scoring { Level }
-import ./sight { aim_column, prose, recent_misses, visible_dots }
-
-// Runs the view with no terminal. A cloud is up from the moment that it's drawn.
-type Player { app: App, session: ui.Session, window: Window, time_up: Duration = 0s }
-
-fn Player.new(columns: Int, rows: Int, seed: u64 = 1, record: Record = Record.new()) -> Player {
-  Player {
-    app: App { game: Game.new(record, seed) },
-    session: ui.Session.new((columns, rows)),
-    window: Window { columns, rows },
-  }
-}
-
-fn Player.frame(edit self) -> tui.Frame {
-  edit app = @app
-  (window, time_up) = (@window, @time_up)
-  @session.render((edit provider) => with ui.View = edit provider {
-    show(edit app, window, time_up)
-  })
-}
-
-fn Player.screen(edit self) -> Text { @frame().text() }
-
-fn Player.dots_seen(edit self) -> Int { visible_dots(@frame()).size }
-
-fn Player.press(edit self, keys: Str) -> Text {
-  @session.send_keys(keys)
-  @screen()
-}
-
-fn Player.wait(edit self, time: Duration) -> Text {
-  @session.advance(time)
-  if @app.game.phase is :get_ready { @time_up = 0s }
-  if @app.game.phase is :flash(_) { @time_up += time }
-  @screen()
-}
-
-fn Player.resize(edit self, columns: Int, rows: Int) -> Text {
-  @session.resize((columns, rows))
-  @window = Window { columns, rows }
-  @screen()
-}
-
-// Watches a flash to its end, and returns the number of dots that could be seen.
-fn Player.watch(edit self) -> Int {
-  _ = @press(" ")
-  drawn = @wait(get_ready_time).count(dot)
-  seen = @dots_seen()
-  expect seen == drawn
-  _ = @wait(flash_time)
-  seen
+import ./sight {
+  Reading, aim_column, columns_of, expect_whole, headlines, number_after, prose, read_explanation,
+  read_findings, recent_misses, visible_dots,
 }
 
 test "the dots show for a moment, and vanish before the level is named" {
@@ -219,13 +173,6 @@ test "no line of a round is cut off in a small window" {
   expect number_after(answer.replace("│", " "), "Points: ") == 200 - 20 * (seen - 30).abs()
 }
 
-// The library ends whatever it cuts in an ellipsis, but a row with no room at all just vanishes. So
-// this also looks for what must be there, each phrase on one row.
-fn expect_whole(screen: Str, phrases: [Str]) {
-  expect not screen.contains("…")
-  for phrase in phrases { expect screen.contains(phrase) }
-}
-
 // A failed save's warning stays through the next question.
 fn expect_whole_round(columns: Int, rows: Int, seed: u64, keys: Str, warning: Str) {
   var player = Player.new(columns, rows, seed)
@@ -308,17 +255,6 @@ test "the number line marks the range as it's set, and then the count" {
   expect columns_of('▼', answer) == [2 + seen]
 }
 
-fn columns_of(mark: Char, screen: Str) -> List<Int> {
-  var found = List<Int>()
-  for line in screen.lines() {
-    for column, char in line.char_list() {
-      if char == mark { found.push(column) }
-    }
-  }
-
-  found
-}
-
 test "Esc goes back to the answer from the curve, the aim and the dots" {
   var player = Player.new(80, 24)
   _ = player.watch()
@@ -340,60 +276,6 @@ test "the verdict is shown with its reason and the curve" {
   expect screen.contains(headline) and screen.contains(figures) and screen.contains("◆")
   expect screen.contains("{hits} hits against {(hits + misses) / 2}.0 expected.")
   expect ["could be luck", "wider", "narrower"].filter(words => screen.contains(words)) == [advice]
-}
-
-const headlines: List<Text> = [
-  "You're overconfident",
-  "You're underconfident",
-  "Over- and underconfident",
-  "Can't tell yet",
-]
-
-// What the screen says was found. The levels are in percent.
-data Reading { headline: Text, over: List<Int> = [], under: List<Int> = [] }
-
-// Reads the marks from the table if there is one, and otherwise from the row above the curve.
-fn read_findings(screen: Str) -> Reading {
-  [headline] = headlines.filter(words => screen.contains(words))
-    else panic("there isn't one headline in {screen}")
-  var reading = Reading { headline }
-  for line in screen.lines() {
-    words = line.replace("│", " ").replace("%", "").replace(",", "").words().map(word => "{word}")
-    if words is ["over" | "under", ..] {
-      var way = ""
-      for word in words {
-        if word.to_int() is some(percent) { reading.note(way, percent) } else { way = word }
-      }
-    } else if words.last() is some(way) and (way == "over" or way == "under") {
-      reading.note(way, words[words.size - 4].to_int() else panic("{line} has no level"))
-    }
-  }
-
-  reading
-}
-
-fn Reading.note(edit self, way: Str, percent: Int) {
-  match way {
-    "over" => @over.push(percent)
-    "under" => @under.push(percent)
-    else => panic("{way} isn't a mark")
-  }
-}
-
-// Joins up the rows between the headline and the table, in a window of 80 columns.
-fn read_explanation(screen: Str) -> Text {
-  beside_curve = screen.lines()
-    .map(line => line.char_list())
-    .filter(chars => chars.size == 80)
-    .map(chars => chars[46..78].map(char => "{char}").join("").trim().text())
-  first = beside_curve.find_where(row => headlines.has(row)) else panic("there's no headline")
-  end = beside_curve.find_where(row => row.starts_with("said ")) else panic("there's no table")
-  beside_curve[first + 1..end].join(" ").trim()
-}
-
-fn first_screen(record: Record) -> Text {
-  var player = Player.new(80, 24, record: record)
-  player.screen()
 }
 
 test "a flat curve isn't called luck" {
@@ -540,40 +422,6 @@ test "the session's mean covers just this session, and the other mean covers eve
   }
 }
 
-// What a player could write down about a round, from the screen alone.
-data Noted { percent: Int, low: Int, high: Int, seen: Int }
-
-fn Noted.of(round: Round) -> Noted {
-  Noted {
-    percent: round.level.percent,
-    low: round.range.low,
-    high: round.range.high,
-    seen: round.truth,
-  }
-}
-
-fn Noted.is_hit(self) -> Bool { @low <= @seen <= @high }
-
-// This follows README.md, and doesn't use scoring.stet.
-fn Noted.points(self) -> Int {
-  miss = if @seen < @low { @low - @seen } else if @seen > @high { @seen - @high } else { 0 }
-  200 - 20 * miss - (100 - @percent) / 10 * (@high - @low)
-}
-
-fn word_after(screen: Str, before: Str) -> Text {
-  rest = screen.cut_text(before).1 else panic("there's no {before} in {screen}")
-  word = rest.words().first() else panic("nothing follows {before}")
-  word.trim_chars(ascii_set("%,"))
-}
-
-fn number_after(screen: Str, before: Str) -> Int {
-  word_after(screen, before).to_int() else panic("no number follows {before} in {screen}")
-}
-
-fn is_mean_points(shown: Int, rounds: [Noted]) -> Bool {
-  2 * (shown * rounds.size - rounds.sum(round => round.points())).abs() <= rounds.size
-}
-
 type Presses = List<u8> where it.size <= 8
 type Turns = List<Presses> where it.size <= 12
 
@@ -602,19 +450,6 @@ test "the figures on the screen agree with a player's own notes" (
     expect number_after(answer, "Points: ") == noted.points()
     expect is_mean_points(number_after(answer, ", session "), notes[earlier.size..])
     expect_panel_figures(answer, notes)
-  }
-}
-
-fn expect_panel_figures(screen: Str, notes: [Noted]) {
-  expect is_mean_points(number_after(screen, "Mean points "), notes)
-  hits = notes.count(round => round.is_hit()).with_noun("hit", "hits")
-  promised = notes.sum(round => round.percent)
-  expect screen.contains(" {hits} against {promised / 100}.{promised / 10 % 10} ")
-  for level in Level.all {
-    asked = notes.filter(round => round.percent == level.percent)
-    rate = 100.0 * (F64(asked.count(round => round.is_hit())) / F64(asked.size))
-    hit = if asked.is_empty() { "-" } else { "{rate.to_fixed(0)}%" }
-    expect screen.contains(" {level.percent}%{hit.pad_start(7)}{"{asked.size}".pad_start(9)} ")
   }
 }
 
@@ -742,11 +577,6 @@ fn Player.try_out(edit self, probe: Probe, keys: [tui.Event]) {
     :pause(ms) => _ = @wait(Duration.from_ms(ms))
     :resize(columns, rows) => _ = @resize(columns / 2, rows / 4)
   }
-}
-
-fn aim_screen(rounds: [Round]) -> Text {
-  var player = Player.new(80, 24, record: Record.of(rounds))
-  player.press("m")
 }
 
 test "m shows which way I miss, and what a shift would have earned" {
@@ -893,33 +723,6 @@ test "every size of window shows my aim in whole phrases" {
   expect_whole(player.screen(), ["Earlier", "true count", "middle of your range", "perfect aim"])
 }
 
-// These follow the words of the rule for the best shift, and don't use shift.stet.
-fn Noted.moved_by(self, percent: Int) -> Noted {
-  [low, high] = [@low, @high].map(bound => {
-    min((bound * (100 + percent)).mul_div(1, 100, :half_up) else panic("it's small"), 200)
-  }) else panic("there are two bounds")
-
-  Noted { ..self, low, high }
-}
-
-fn best_percent(notes: [Noted]) -> Int {
-  List
-    .filled_by(31, at => 5 * at - 50)
-    .sorted_by(percent => {
-      (-notes.sum(noted => noted.moved_by(percent).points()), percent.abs(), -percent)
-    })[0]
-}
-
-fn expect_column(column: Str, notes: [Noted]) {
-  (figures, mean) = column.cut_last(' ')
-  promised = notes.sum(noted => noted.percent)
-  hits = "{notes.count(noted => noted.is_hit())} {promised / 100}.{promised / 10 % 10}"
-  too_low = notes.count(noted => noted.seen > noted.high)
-  too_high = notes.count(noted => noted.seen < noted.low)
-  expect figures == "{notes.size} {hits} {too_low} {too_high}"
-  expect is_mean_points(mean?.to_int() else panic("{column} has no mean"), notes)
-}
-
 // The older rounds lean both ways in turn, so that either finding can follow.
 test "the aim's figures agree with a player's own notes, and its shift is the best one" (
   drawn: List<Round>,
@@ -970,17 +773,6 @@ const overconfident_then_mended =
   rounds_of(:fifty, 40, 60, [70, 30, 70, 30, 50], times: 40) + mended
 
 const all_misses = rounds_of(:fifty, 40, 60, [70, 30], times: 125)
-
-// Returns the screen for all rounds and the one for the last 50.
-fn both_views(rounds: [Round]) -> (Text, Text) {
-  var player = Player.new(80, 24, record: Record.of(rounds))
-  whole = player.screen()
-  recent = player.press("r")
-  expect whole.contains("r recent") and not whole.contains("Last 50")
-  expect_whole(recent, ["Last 50", "r all"])
-  expect player.press("r") == whole
-  (whole, recent)
-}
 
 // Cuts the curve out of a window of 80 by 24.
 fn curve_of(screen: Str) -> List<List<Char>> {
