@@ -111,3 +111,7 @@ pub fn blocks(times: Size, hits: [Int]) -> List<Round> {
     round_of(Level.all[level], 40, 60, truth)
   })
 }
+
+// A failed save's warning, with its file and its reason.
+pub const long_warning =
+  `Not saved: "/home/annabel/.local/share/dots/history.json": no space left on the disk`
