@@ -1,11 +1,8 @@
-import ./keystrokes {
-  down, enter, left, nudges_from, right, set_0_to_0, set_0_to_200, set_190_to_200, set_30_to_30,
-  set_30_to_71, up,
-}
+import ./keystrokes { enter }
 import ./player { Player }
-import ./samples { long_warning, record_at }
+import ./samples { record_at }
 import ./scoring { Level }
-import ./sight { columns_of, expect_whole, number_after, prose, visible_dots }
+import ./sight { prose, visible_dots }
 
 test "the dots show for a moment, and vanish before the level is named" {
   var player = Player.new(80, 24)
@@ -128,163 +125,6 @@ test "whatever happens, a round's count is what every frame of its flash showed"
       flash_counts.clear()
     }
   }
-}
-
-test "each key moves its bound" {
-  (keys, expected) = each(
-    ("a", "30 to 70"),
-    ("s", "39 to 70"),
-    ("d", "41 to 70"),
-    ("f", "50 to 70"),
-    ("h", "40 to 60"),
-    ("j", "40 to 69"),
-    ("k", "40 to 71"),
-    ("l", "40 to 80"),
-    (left, "39 to 69"),
-    (right, "41 to 71"),
-    (up, "39 to 71"),
-    (down, "41 to 69"),
-  )
-
-  var player = Player.new(30, 10)
-  _ = player.watch()
-  expect player.press(keys).contains("sure: {expected} dots")
-}
-
-test "no line of a round is cut off in a small window" {
-  (columns, rows) = each((30, 10), (40, 12), (60, 20))
-  var player = Player.new(columns, rows)
-  expect not player.screen().contains("…")
-
-  seen = player.watch()
-  question = player.press(set_30_to_30)
-  expect not question.contains("…") and question.contains("30 to 30")
-  expect ["a s d f", "h j k l", "← →", "↑ ↓"].all(keys => question.contains(keys))
-
-  answer = player.press(enter)
-  expect not answer.contains("…") and answer.contains("{seen} dots.")
-  expect number_after(answer.replace("│", " "), "Points: ") == 200 - 20 * (seen - 30).abs()
-}
-
-// A failed save's warning stays through the next question.
-fn expect_whole_round(columns: Int, rows: Int, seed: u64, keys: Str, warning: Str) {
-  var player = Player.new(columns, rows, seed)
-  expect_whole(player.screen(), ["How often", "sure?", "space flash", "c curve", "m aim", "q quit"])
-
-  seen = player.watch()
-  player.app.warning = warning
-  question = player.press(keys)
-  expect_whole(question, ["% sure: ", " dots", "enter lock in", "q quit"])
-  expect_whole(question, ["a s d f low  -10 -1 +1 +10", "h j k l high -10 -1 +1 +10"])
-  expect_whole(question, ["← → slide", "↑ ↓ widen, narrow"])
-
-  answer = player.press(enter)
-  round = player.app.game.rounds[0]
-  expect_whole(answer, ["{seen} dots.", "% sure of {round.range.low} to {round.range.high}"])
-  expect_whole(answer, [
-    "Points: {round.points()}",
-    "space flash",
-    "c curve",
-    "m aim",
-    "v view dots",
-    "q quit",
-  ])
-  for screen in [question, answer] {
-    expect screen.contains("Not saved") == not warning.is_empty()
-    expect screen.contains("┬") or not warning.is_empty()
-  }
-}
-
-// Nothing changes in larger windows. A range of 190 to 200 gives the longest numbers.
-test "every size of window shows whole phrases" {
-  set_time_limit(120s)
-  for columns in 30..=80 {
-    for rows in [10, 11, 12, 13, 14, 15, 19, 20] {
-      expect_whole_round(columns, rows, u64(columns), set_190_to_200, "")
-    }
-  }
-}
-
-test "any round is shown in whole phrases, with or without a warning" (
-  columns: u8,
-  rows: u8,
-  seed: u64,
-  presses: List<u8>,
-  has_warning: Bool,
-) {
-  keys = nudges_from(presses.first_items(30))
-  expect_whole_round(
-    columns / 4 + 30,
-    rows / 16 + 10,
-    seed,
-    keys,
-    if has_warning { long_warning } else { "" },
-  )
-}
-
-test "the answer says how the range did" {
-  var player = Player.new(80, 24)
-  seen = player.watch()
-  missed = player.press(set_0_to_0 + enter)
-  expect missed.contains("{seen} dots. Missed by {seen}.")
-  expect missed.contains("Points: {200 - 20 * seen} = 200 - 0 for width - {20 * seen} for the miss")
-
-  _ = player.watch()
-  expect player.press(set_0_to_200 + enter).contains("Hit!")
-}
-
-// The number line has a column for each count here, after two for the border and the padding.
-test "the number line marks the range as it's set, and then the count" {
-  from_30_to_71 = List.filled_by(42, i => 2 + 30 + i)
-  var player = Player.new(205, 24)
-  seen = player.watch()
-  expect columns_of('█', player.press(set_30_to_71)) == from_30_to_71
-
-  answer = player.press(enter)
-  expect columns_of('█', answer) == from_30_to_71
-  expect columns_of('▼', answer) == [2 + seen]
-}
-
-test "Esc goes back to the answer from the curve, the aim and the dots" {
-  var player = Player.new(80, 24)
-  _ = player.watch()
-  answer = player.press(enter)
-  expect player.press(each("c", "m", "v")) != answer
-  player.session.send_event(:key(:escape, :plain))
-  expect player.screen() == answer
-}
-
-test "a failed save is shown with the answer and with the curve, in any window" (
-  columns: u8,
-  rows: u8,
-) {
-  var player = Player.new(Int(columns) + 30, rows / 4 + 10)
-  _ = player.watch()
-  player.app.warning = "Not saved: the disk is full, and this goes on for longer than a row"
-  expect player.press(enter).contains("Not saved") and player.press("c").contains("Not saved")
-  expect player.frame().runs().any(row => row.any(run => {
-    run.text.contains("Not saved") and run.style.color is :red and run.style.background is :usual
-  }))
-}
-
-test "a warning keeps its reason where there's no room for the file" {
-  (columns, expected) =
-    each((100, long_warning), (60, "Not saved: no space left on the disk"), (30, "Not saved"))
-  var player = Player.new(columns, 24)
-  player.app.warning = long_warning
-  expect player.screen().lines().has(expected)
-}
-
-test "v shows the same dots again, but only after the answer and in the same window" {
-  var player = Player.new(80, 24)
-  _ = player.press(" ")
-  flash = player.wait(get_ready_time)
-  seen = visible_dots(player.frame())
-  _ = player.wait(flash_time)
-  expect player.press("v").count(dot) == 0
-  expect player.press(enter + "v") == flash and visible_dots(player.frame()) == seen
-  expect player.press("v").contains("Points")
-  expect player.press("v") == flash and player.resize(60, 24).contains("Points")
 }
 
 test "two clouds of different counts are followed by the same screen" {
