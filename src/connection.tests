@@ -1,13 +1,16 @@
 // A terminal at the far end of a line that can stall, for tests that run the real main.
 //
-// In a stall, the program's output is held back in order, while keys and resizes get through. This
-// times each cloud by the screen alone, and checks every round that's saved against those times.
+// Keys and resizes get through a stall, but the program's output doesn't. This times each cloud by
+// the screen alone, and checks every round that's scored against those times.
+import system { Stdout }
+import tasks
 import extra/tui
 import server/scenarios { HostProcess, read_file, start_command, wait }
 import ./keystrokes { ctrl_z, enter }
 import ./sight { prose, visible_dots }
 
 pub const tick = 10ms
+const time_between_looks = 100ms
 const time_to_save = 200ms
 const history = "history.json"
 
@@ -19,6 +22,36 @@ pub const clears_screen = "\x1b[2J"
 const enters_screen = "\x1b[?1049h"
 pub const leaves_screen = "\x1b[?1049l"
 
+// What becomes of the program's output.
+pub type Flow =
+  | free
+  | held_back    // Its writes succeed, and then wait in order, as on a frozen connection.
+  | writes_wait  // Its writes don't return, as under Scroll Lock. This needs a BlockableOutput.
+
+// A test that plays by sight provides this, so that its Connection and the program share it.
+pub data Valve { is_shut: Bool = false }
+
+pub shared port Writes = Valve { is_blocked, block }
+
+pub fn Valve.is_blocked(self) -> Bool { @is_shut }
+
+pub fn Valve.block(edit self, is_shut: Bool) { @is_shut = is_shut }
+
+// Stands between the program and its standard output.
+pub data BlockableOutput {}
+
+pub BlockableOutput is Stdout {
+  forward write, flush
+
+  fn write_unbuffered(self, data: [u8], more_ms: Int) -> Stdout.write_unbuffered {
+    while Writes.is_blocked() {
+      if tasks.sleep(tick) is not :woke { return :canceled }
+    }
+
+    Stdout.write_unbuffered(data, more_ms)
+  }
+}
+
 type Dots = List<(Int, Int)>
 
 pub type Connection {
@@ -28,9 +61,9 @@ pub type Connection {
   pane: tui.Pane = tui.Pane.new(80, 24, 0),
   bytes_taken: Size = 0,
   dots: Dots = [],
-  times_up: Map<Dots, Duration> = Map(),  // for each cloud since the last round that was saved
+  times_up: Map<Dots, Duration> = Map(),  // for each cloud since the last round that was scored
   pub readonly lost_replies: Size = 0,
-  pub readonly scored: List<Duration> = [],  // how long each saved round's cloud was up
+  pub readonly scored: List<Duration> = [],  // how long each scored round's cloud was up
 }
 
 // Starts the program. Nothing reaches the terminal until it's let through.
@@ -38,7 +71,9 @@ pub fn Connection.new(does_reply: Bool = true) -> Connection {
   Connection { process: start_command("--history {history}", has_terminal: true), does_reply }
 }
 
-pub fn Connection.shows(self, words: Str) -> Bool { prose(@pane.frame(0).text()).contains(words) }
+fn Connection.text(self) -> Text { @pane.frame(0).text() }
+
+pub fn Connection.shows(self, words: Str) -> Bool { prose(@text()).contains(words) }
 
 // Each key takes a tick, in which nothing is let through.
 pub fn Connection.press(edit self, keys: Str) {
@@ -69,6 +104,34 @@ pub fn Connection.lock_in(edit self) {
   if (read_file(history) else "").split_text(`"truth":`).get(@scored.size + 1) is some(saved) {
     @check_round(saved.cut('}').0.to_int() else panic("{saved} has no count"))
   }
+}
+
+// Looks at the screen ten times a second, and presses the key that it asks for.
+pub fn Connection.play_by_sight(edit self, time: Duration, flow: Flow) {
+  Writes.block(flow is :writes_wait)
+  for _ in 0..time / time_between_looks {
+    // What was written before the writes had to wait still arrives.
+    if flow is :held_back { @stall(time_between_looks) } else { @flow(time_between_looks) }
+    @look()
+  }
+}
+
+// A question has to follow a whole flash, and its answer has to be the count of every frame of
+// that.
+fn Connection.look(edit self) {
+  screen = @text()
+  if screen.contains("lock in") {
+    expect @times_up.any((_, time) => time >= 800ms)
+    @process.type_text(enter)
+    return
+  }
+
+  if screen.contains("Points:") and @times_up.keys().first() is some(first) {
+    expect @times_up.all((dots, _) => screen.contains(" {dots.size} dots."))
+    @check_round(first.size)
+  }
+
+  if screen.contains("space flash") { @process.type_text(" ") }
 }
 
 // Once the terminal has confirmed anything, a count is of a cloud that was up for a whole flash.
@@ -108,7 +171,7 @@ pub fn Connection.flow_until(edit self, words: Str) {
     @stall(tick)
   }
 
-  panic("it didn't show {words}, but {@pane.frame(0).text()}")
+  panic("it didn't show {words}, but {@text()}")
 }
 
 // Lets the output through to the end of the next `text` in it, if there is one.

@@ -2,22 +2,31 @@
 import random { Rng }
 import sockets { FakeSignals }
 import system { FakeDisk, FakeEnv, FakeLog, FakeStdin, FakeStdout, Stdout }
-import tasks
 import unix { FakeTerminal }
 import extra/tui
 import server/scenarios {
   HostProcess, becomes_true, main_host, read_file, run_command, start_command, wait, write_file,
   power_loss, set_disk_fault,
 }
-import ./connection { Connection, clears_screen, leaves_screen, status_reply, status_request }
+import ./connection {
+  BlockableOutput, Connection, Flow, Valve, Writes, clears_screen, leaves_screen, status_reply,
+  status_request,
+}
 import ./keystrokes { ctrl_c, ctrl_l, ctrl_z, enter, set_0_to_0, set_200_to_200, set_30_to_71 }
 import ./scoring { Level }
 import ./sight { aim_column, prose, visible_dots }
+
+with Writes = Valve {}
 
 const usual_file = "/home/ann/.local/share/dots/history.json"
 
 fn with_machine(scene: fn()) {
   scenarios.run(main, autostart: false, settings: ["HOME=/home/ann"], scene)
+}
+
+// On this one, a Connection can make the program's writes wait.
+fn with_blockable_machine(scene: fn()) {
+  scenarios.run(() => with Stdout = BlockableOutput {} { main() }, autostart: false, scene)
 }
 
 fn frame(process: HostProcess) -> tui.Frame {
@@ -413,112 +422,41 @@ test "a stop before the flash doesn't use up its time" with scenarios {
   })
 }
 
-// The terminal keeps up for `after` ticks, and then takes nothing for `lasting` ticks.
-data Stall { after: Ticks, lasting: Ticks }
+// The line flows for `after` tenths of a second, and then stalls for `lasting` tenths.
+data Stall { after: Tenths, lasting: Tenths }
 
-type Ticks = Int where 0 <= it <= 30
+type Tenths = Int where 0 <= it <= 30
 type Stalls = List<Stall> where it.size <= 4
 
-const tick = 100ms
-
-// Says for each tick whether the terminal takes output. It ends with time for a whole round.
-fn timeline(stalls: Stalls) -> List<Bool> {
-  var is_flowing: List<Bool> = [true]
-  for stall in stalls {
-    is_flowing.grow_by(stall.after, true)
-    is_flowing.grow_by(stall.lasting, false)
-  }
-
-  is_flowing.grow_by(30, true)
-  is_flowing
-}
-
-// A player who goes by the screen alone, and knows nothing of what the program has sent.
-type Onlooker {
-  pane: tui.Pane = tui.Pane.new(80, 24, 0),
-  bytes_taken: Size = 0,
-  flash_counts: List<Int> = [],  // the dots that could be seen at each tick since the last answer
-  answers: Size = 0,
-}
-
-// Shows what's new in the program's output, and returns the terminal's replies to it.
-fn Onlooker.catch_up(edit self, output: [u8]) -> Text {
-  @pane.push(output[replace(edit @bytes_taken, output.size)..])
-}
-
-// Checks what's on the screen for this tick, and returns the key that it asks for.
-fn Onlooker.look(edit self) -> Text {
-  shown = @pane.frame(0)
-  text = shown.text()
-  if text.contains("◉") { @flash_counts.push(visible_dots(shown).size) }
-  if text.contains("lock in") {
-    expect tick * @flash_counts.size >= 800ms
-    return enter
-  }
-
-  if text.contains("Points:") and not @flash_counts.is_empty() {
-    expect @flash_counts.all(seen => text.contains(" {seen} dots."))
-    @flash_counts.clear()
-    @answers += 1
-  }
-
-  if text.contains("space flash") { " " } else { "" }
-}
-
-// Makes the program's writes wait while the terminal is stalled.
-type StalledOutput { began: MonotonicTime, is_flowing: List<Bool> }
-
-StalledOutput is Stdout {
-  forward write, flush
-
-  fn write_unbuffered(self, data: [u8], more_ms: Int) -> Stdout.write_unbuffered {
-    while @is_flowing.get((Clock.monotonic() - @began).ms() / tick.ms()) == false {
-      if tasks.sleep(10ms) is not :woke { return :canceled }
+// Nobody could notice output that's held back on the way to a terminal that never replies.
+fn expect_whole_flashes(stalls: Stalls) {
+  (stalled, does_reply) =
+    each((Flow.writes_wait, true), (Flow.writes_wait, false), (Flow.held_back, true))
+  with_blockable_machine(() => {
+    var line = Connection.new(does_reply)
+    line.play_by_sight(100ms, :free)
+    for stall in stalls {
+      line.play_by_sight(100ms * stall.after, :free)
+      line.play_by_sight(100ms * stall.lasting, stalled)
     }
 
-    Stdout.write_unbuffered(data, more_ms)
-  }
-}
-
-// In a stall, either the program's writes wait, or they succeed and what it wrote waits on the way.
-// Nobody could notice the second on a terminal that never replies. Keys get through in any case.
-fn play_through(stalls: Stalls) {
-  (do_writes_wait, does_reply) = each((true, true), (true, false), (false, true))
-  is_flowing = timeline(stalls)
-  program_stalls = if do_writes_wait { is_flowing } else { [] }
-  scenarios.run(
-    () => with Stdout = StalledOutput { began: Clock.monotonic(), is_flowing: program_stalls } {
-      main()
-    },
-    autostart: false,
-    settings: ["HOME=/home/ann"],
-    () => {
-      process = start_command("", has_terminal: true)
-      var player = Onlooker {}
-      for flows in is_flowing {
-        wait(tick)
-        if flows or do_writes_wait {
-          replies = player.catch_up(process.terminal_output().bytes)
-          if does_reply { process.type_text(replies) }
-        }
-
-        process.type_text(player.look())
-      }
-
-      expect player.answers > 0
-    },
-  )
+    // This is time for a whole round.
+    line.play_by_sight(3s, :free)
+    expect not line.scored.is_empty()
+  })
 }
 
 test "wherever in a round the terminal stalls, the count is of dots that I saw for a whole flash"
     with scenarios {
-  play_through([Stall { after: each(0, 1, 2, 5, 6, 7, 8, 14, 15, 16), lasting: each(3, 10, 25) }])
+  expect_whole_flashes([
+    Stall { after: each(0, 1, 2, 5, 6, 7, 8, 14, 15, 16), lasting: each(3, 10, 25) },
+  ])
 }
 
 test "however often the terminal stalls, each count is of dots that I saw for a whole flash" (
   stalls: Stalls,
 ) with scenarios {
-  play_through(stalls)
+  expect_whole_flashes(stalls)
 }
 
 // A Connection fails the test if the round is scored on less than a whole flash.
@@ -684,13 +622,15 @@ test "however stalls, resizes and Ctrl-Z are mixed, I'm scored only on a cloud t
   })
 }
 
+fn requests_from(process: HostProcess) -> Int { process.terminal_output().count(status_request) }
+
 test "a reply that the shell took is asked for again" with scenarios {
   with_machine(() => {
     process = start()
-    var player = Onlooker {}
-    process.type_text(player.catch_up(process.terminal_output().bytes))
+    expect requests_from(process) == 1
+    process.type_text(status_reply)
     press(process, " ", "◉")
-    expect not player.catch_up(process.terminal_output().bytes).is_empty()
+    expect requests_from(process) == 2
     wait(3s)
     expect screen(process).contains("◉")
 
@@ -702,12 +642,12 @@ test "a reply that the shell took is asked for again" with scenarios {
       process.signal(:cont)
     }
 
-    expect becomes_true(5s, () => process.terminal_output().count(status_request) == 3)
-    process.type_text(player.catch_up(process.terminal_output().bytes))
+    expect becomes_true(5s, () => requests_from(process) == 3)
+    process.type_text(status_reply)
 
     // That could have been the first reply, only late.
-    expect becomes_true(5s, () => process.terminal_output().count(status_request) == 4)
-    press(process, player.catch_up(process.terminal_output().bytes), "enter lock in")
+    expect becomes_true(5s, () => requests_from(process) == 4)
+    press(process, status_reply, "enter lock in")
   })
 }
 
