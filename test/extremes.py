@@ -1,33 +1,16 @@
 #!/usr/bin/env python3
 """Runs the built program, $PROGRAM, on a lifetime's history, and on a terminal with no size."""
-import fcntl
 import json
-import os
-import pty
-import select
-import struct
-import subprocess
-import termios
 import time
 
-
-def start(columns, rows):
-    keyboard, terminal = pty.openpty()
-    fcntl.ioctl(terminal, termios.TIOCSWINSZ, struct.pack("4H", rows, columns, 0, 0))
-    command = [os.environ["PROGRAM"], "--history", "history.json"]
-    program = subprocess.Popen(command, stdin=terminal, stdout=terminal, stderr=terminal)
-    os.close(terminal)
-    return program, keyboard
+from terminal import ENTER, MAX_SECONDS, Terminal
 
 
-def press(keyboard, keys, expected):
-    began = time.monotonic()
-    os.write(keyboard, keys)
-    output = b""
-    while expected not in output:
-        assert select.select([keyboard], [], [], 30)[0], output
-        output += os.read(keyboard, 65536)
-    print(f"{expected.decode()}: {time.monotonic() - began:.2f} s")
+def play_timed(terminal, steps):
+    for keys, expected in steps:
+        began = time.monotonic()
+        terminal.press(keys, expected)
+        print(f"{expected.decode()}: {time.monotonic() - began:.2f} s")
 
 
 # This is 100 rounds a day for over five years, and every one is a miss.
@@ -36,14 +19,15 @@ sessions = {f"day {day}": [miss] * 100 for day in range(2000)}
 with open("history.json", "w") as file:
     json.dump({"sessions": sessions}, file)
 
-program, keyboard = start(80, 24)
-press(keyboard, b"", b"overconfident")
-press(keyboard, b"r", b"Last")
-press(keyboard, b"m", b"199950")  # the earlier rounds
-press(keyboard, b" ", b"200001")
-press(keyboard, b"\r", b"Points:")
-press(keyboard, b"q", b"\x1b[?1049l")  # It leaves the alternate screen.
-assert program.wait(30) == 0
+with Terminal("history.json") as terminal:
+    play_timed(terminal, [
+        (b"", b"overconfident"),
+        (b"r", b"Last"),
+        (b"m", b"199950"),  # the earlier rounds
+        (b" ", b"200001"),
+        (ENTER, b"Points:"),
+    ])
+    terminal.quit()
 
 with open("history.json") as file:
     *earlier, latest = json.load(file)["stretches"]
@@ -51,12 +35,10 @@ assert earlier == [{"session": name, "rounds": rounds} for name, rounds in sessi
 assert len(latest["rounds"]) == 1
 
 # The save has rewritten the history in its present form.
-program, keyboard = start(80, 24)
-press(keyboard, b"", b"overconfident")
-press(keyboard, b"m", b"199951")
-press(keyboard, b"q", b"\x1b[?1049l")
-assert program.wait(30) == 0
+with Terminal("history.json") as terminal:
+    play_timed(terminal, [(b"", b"overconfident"), (b"m", b"199951")])
+    terminal.quit()
 
-program, keyboard = start(0, 0)
-press(keyboard, b"", b"doesn't report its size")
-assert program.wait(30) == 1
+with Terminal("history.json", columns=0, rows=0) as terminal:
+    terminal.press(b"", b"doesn't report its size")
+    assert terminal.program.wait(MAX_SECONDS) == 1

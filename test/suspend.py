@@ -4,24 +4,14 @@
 A simulated machine has no job control, so this plays the part of both the shell and the terminal.
 """
 import fcntl
-import json
 import multiprocessing
 import os
-import pty
 import re
-import select
 import signal
-import struct
-import subprocess
 import termios
 import time
 
-DOT = "◉".encode()
-CTRL_Z = b"\x1a"
-LEAVES_SCREEN = b"\x1b[?1049l"
-QUESTION = b"% sure"
-STATUS_REQUEST = b"\x1b[5n"
-STATUS_REPLY = b"\x1b[0n"
+from terminal import CTRL_Z, DOT, LEAVES_SCREEN, QUESTION, STATUS_REQUEST, Terminal
 
 # This is longer than "Get ready" and the flash together.
 AWAY_SECONDS = 1.6
@@ -31,43 +21,21 @@ class TooLate(Exception):
     """The machine was so busy that Ctrl-Z came after the moment that it was meant for."""
 
 
-class Job:
+class Job(Terminal):
+    """A terminal with job control. It has to be made in a process of its own, which is its shell."""
+
     def __init__(self, history):
         os.setsid()
         signal.signal(signal.SIGTTOU, signal.SIG_IGN)
-        self.history = history
-        self.answers = False
-        self.keyboard, self.terminal = pty.openpty()
-        fcntl.ioctl(self.terminal, termios.TIOCSCTTY, 0)
-        self.resize(80, 24)
-        self.program = subprocess.Popen(
-            [os.environ["PROGRAM"], "--history", history],
-            stdin=self.terminal,
-            stdout=self.terminal,
-            stderr=self.terminal,
-            preexec_fn=self.become_foreground_job,
-        )
+        super().__init__(history)
+        fcntl.ioctl(self.device, termios.TIOCSCTTY, 0)
 
-    def become_foreground_job(self):
+    def prepare_program(self):
+        """Makes it the foreground job."""
         os.setpgid(0, 0)
-        os.tcsetpgrp(self.terminal, os.getpid())
+        os.tcsetpgrp(self.device, os.getpid())
         for stop in [signal.SIGTSTP, signal.SIGTTIN, signal.SIGTTOU]:
             signal.signal(stop, signal.SIG_DFL)
-
-    def resize(self, columns, rows):
-        fcntl.ioctl(self.terminal, termios.TIOCSWINSZ, struct.pack("4H", rows, columns, 0, 0))
-
-    def press(self, keys, expected):
-        """Returns what's drawn until `expected` is."""
-        os.write(self.keyboard, keys)
-        output = b""
-        while expected not in output:
-            assert select.select([self.keyboard], [], [], 30)[0], (expected, output)
-            requests_before = output.count(STATUS_REQUEST)
-            output += os.read(self.keyboard, 65536)
-            if self.answers:
-                os.write(self.keyboard, STATUS_REPLY * (output.count(STATUS_REQUEST) - requests_before))
-        return output
 
     def suspend_at(self, moment, next_moment):
         """Starts a round, and returns what was drawn before the program stopped."""
@@ -76,25 +44,15 @@ class Job:
         if next_moment in output:
             raise TooLate
         assert os.WIFSTOPPED(os.waitpid(self.program.pid, os.WUNTRACED)[1])
-        os.tcsetpgrp(self.terminal, os.getpgrp())
+        os.tcsetpgrp(self.device, os.getpgrp())
         return output
 
     def resume(self, expected):
         time.sleep(AWAY_SECONDS)
-        assert not select.select([self.keyboard], [], [], 0)[0], "it drew on the shell's screen"
-        os.tcsetpgrp(self.terminal, self.program.pid)
+        assert not self.has_output(0), "it drew on the shell's screen"
+        os.tcsetpgrp(self.device, self.program.pid)
         self.program.send_signal(signal.SIGCONT)
         return self.press(b"", expected)
-
-    def answer_and_quit(self):
-        """Returns the counts that were saved."""
-        self.press(b"\rq", LEAVES_SCREEN)
-        assert self.program.wait(30) == 0
-        if not os.path.exists(self.history):
-            return []
-        with open(self.history) as file:
-            stretches = json.load(file)["stretches"]
-        return [played["truth"] for stretch in stretches for played in stretch["rounds"]]
 
 
 def suspended_flash_keeps_its_count(job):
@@ -138,14 +96,11 @@ def flash_waits_for_the_foreground(job):
 
 
 def run_in_own_session(check):
-    job = Job(f"{check.__name__}.json")
-    try:
-        check(job)
-    except TooLate:
-        raise SystemExit(os.EX_TEMPFAIL)
-    finally:
-        job.program.kill()
-        job.program.wait()
+    with Job(f"{check.__name__}.json") as job:
+        try:
+            check(job)
+        except TooLate:
+            raise SystemExit(os.EX_TEMPFAIL)
 
 
 def run(check):
