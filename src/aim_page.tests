@@ -196,3 +196,14 @@ test "the aim's figures agree with a player's own notes, and its shift is the be
     recent.map(noted => noted.moved_by(best)),
   )
 }
+
+test "the table is headed So far until 50 rounds, and has Earlier from 51" {
+  [at_49, at_50, at_51] = [49, 50, 51].map(
+    times => aim_screen(rounds_of(:fifty, 40, 60, [50], times))
+  ) else panic("there are three screens")
+
+  expect at_49.contains("So far") and not at_49.contains("Last")
+  expect aim_column(at_49, 0) == "49 49 24.5 0 0 100"
+  expect at_50.contains("Last 50") and not at_50.contains("Earlier")
+  expect at_51.contains("Last 50  Earlier") and aim_column(at_51, 1) == "1 1 0.5 0 0 100"
+}

@@ -52,15 +52,15 @@ pub BlockableOutput is Stdout {
   }
 }
 
-type Dots = List<(Int, Int)>
+pub type Dots = List<(Int, Int)>
 
 pub type Connection {
   process: HostProcess,
-  does_reply: Bool,
+  pub does_reply: Bool,
   has_replied: Bool = false,
   pane: tui.Pane = tui.Pane.new(80, 24, 0),
   bytes_taken: Size = 0,
-  dots: Dots = [],
+  pub readonly dots: Dots = [],
   times_up: Map<Dots, Duration> = Map(),  // for each cloud since the last round that was scored
   pub readonly lost_replies: Size = 0,
   pub readonly scored: List<Duration> = [],  // how long each scored round's cloud was up

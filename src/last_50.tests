@@ -259,3 +259,15 @@ test "the last 50's figures agree with a player's own notes and the aim's page, 
     expect player.press("r") == recent
   }
 }
+
+test "each view says how many of its own hits were on a bound, if it has more than expected" {
+  earlier =
+    rounds_of(:fifty, 40, 60, [60], times: 40) + rounds_of(:fifty, 40, 60, [70, 30], times: 30)
+  lately = rounds_of(:fifty, 40, 60, [50], times: 24)
+    + rounds_of(:fifty, 40, 60, [60], times: 6)
+    + rounds_of(:fifty, 40, 60, [70, 30], times: 10)
+  (whole, recent) = both_views(earlier + lately)
+  expect read_explanation(whole) == "70 hits against 75.0 expected. That could be luck."
+  expect read_explanation(recent)
+    == "30 hits against 25.0 expected. That could be luck, or the 6 on a bound."
+}

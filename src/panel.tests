@@ -1,11 +1,13 @@
 // The calibration panel as a player sees it, in the whole window. Its last 50 are in last_50.tests.
 import ./keystrokes { enter, nudges_from, set_0_to_0, set_0_to_200 }
 import ./notebook { Noted, expect_panel_figures, is_mean_points }
-import ./player { Player, first_screen }
+import ./player { Player, aim_screen, both_views, first_screen }
 import ./record { Record }
-import ./samples { Changes, Results, record_at, record_from, record_with_hits, results_after }
+import ./samples {
+  Changes, Results, record_at, record_from, record_with_hits, results_after, round_of,
+}
 import ./scoring { Level, Round }
-import ./sight { Reading, expect_whole, number_after, read_explanation, read_findings }
+import ./sight { Reading, aim_column, expect_whole, number_after, read_explanation, read_findings }
 
 test "the verdict is shown with its reason and the curve" {
   (hits, misses, headline, figures, advice) = each(
@@ -226,4 +228,17 @@ test "in a small window, c shows the curve until the next round" {
 
   _ = player.watch()
   expect player.screen().contains("sure: 40 to 70")
+}
+
+test "a mean that ends in a half goes to the even number, in both views and on the aim's page" {
+  (rounds, points, mean) = each(
+    ([round_of(:ninety, 40, 60, 50), round_of(:ninety, 40, 59, 50)], [180, 181], 180),
+    ([round_of(:ninety, 40, 59, 50), round_of(:ninety, 40, 58, 50)], [181, 182], 182),
+    ([round_of(:ninety, 40, 60, 70), round_of(:ninety, 41, 60, 70)], [-20, -19], -20),
+  )
+
+  expect rounds.map(round => round.points()) == points
+  (whole, recent) = both_views(rounds)
+  expect whole.contains("Mean points {mean} ") and recent.contains("Mean points {mean} ")
+  expect aim_column(aim_screen(rounds), 0).ends_with(" {mean}")
 }

@@ -1,6 +1,7 @@
 // The real main keeps every round, or says that it hasn't.
 import server/scenarios {
-  main_host, power_loss, read_file, set_disk_fault, start_command, wait, write_file,
+  HostProcess, main_host, power_loss, read_file, remove_file, set_disk_fault, start_command, wait,
+  write_file,
 }
 import ./keystrokes { ctrl_c, enter, set_0_to_0, set_200_to_200, set_30_to_71 }
 import ./main {
@@ -210,5 +211,47 @@ test "a file that isn't a history is left alone" with scenarios {
     process = start_command("--history list.txt", has_terminal: true)
     expect process.wait_for_exit(5s) == 1 and read_file("list.txt") == "shopping list"
     expect process.terminal_output().contains("can't read the history")
+  })
+}
+
+fn expect_warning(process: HostProcess, columns: Int, warning: Str) {
+  process.resize(columns, 24)
+  wait(1s)
+  expect screen(process).lines().has(warning)
+}
+
+test "a warning leaves out the file and then the reason, even if the file's name has a colon"
+    with scenarios {
+  with_machine(() => {
+    write_file("a:b/other", "")
+    remove_file("a:b/other")  // This leaves its folder.
+    process = start("--history a:b/h.json")
+    main_host().edit_disk(disk => disk.folders.retain((folder, _) => not folder.ends_with("a:b")))
+    play_round(process)
+    expect_warning(process, 80, `Not saved: "a:b/h.json": no such file or folder`)
+    expect_warning(process, 40, "Not saved: no such file or folder")
+    expect_warning(process, 30, "Not saved")
+    expect quit(process) == 1
+  })
+}
+
+test "a history that's spoiled during play gets a warning, and is left alone" with scenarios {
+  with_machine(() => {
+    process = start()
+    write_file(usual_file, "oops")
+    play_round(process)
+    expect_warning(process, 80, "Not saved: must be JSON, but has a syntax error at byte 0")
+    expect_warning(process, 50, "Not saved")
+    expect quit(process) == 1 and read_file(usual_file) == "oops"
+  })
+}
+
+test "a warning leaves out the place in a spoiled history before the reason" with scenarios {
+  with_machine(() => {
+    process = start()
+    write_file(usual_file, `{}`)
+    play_round(process)
+    expect_warning(process, 80, `Not saved: "sessions": is needed`)
+    expect_warning(process, 30, "Not saved: is needed")
   })
 }

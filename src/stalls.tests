@@ -315,6 +315,30 @@ test "a reply that the shell took is asked for again" with scenarios {
   })
 }
 
+test "after a lost confirmation, Ctrl-L gives the same dots a whole flash, and they're scored"
+    with scenarios {
+  with_machine(() => {
+    var line = Connection.new()
+    line.flow_until("space flash")
+    line.does_reply = false
+    line.press(" ")
+    line.flow_until("◉")
+    shown = copy line.dots
+    line.flow(2s)
+    expect line.dots == shown
+
+    line.does_reply = true
+    line.press(ctrl_l)
+    line.flow(800ms)
+    expect line.dots == shown
+    line.flow(30ms)
+    expect line.shows("enter lock in")
+    line.lock_in()
+    line.flow_until("{shown.size} dots.")
+    expect line.scored.size == 1 and line.scored[0] >= 2.8s
+  })
+}
+
 test "I can quit while a lost confirmation keeps the dots up" with scenarios {
   with_machine(() => {
     process = start()
