@@ -61,7 +61,7 @@ pub type Connection {
   pane: tui.Pane = tui.Pane.new(80, 24, 0),
   bytes_taken: Size = 0,
   pub readonly dots: Dots = [],
-  times_up: Map<Dots, Duration> = Map(),  // for each cloud since the last round that was scored
+  times_shown: Map<Dots, Duration> = Map(),  // for each cloud since the last round that was scored
   pub readonly lost_replies: Size = 0,
   pub readonly scored: List<Duration> = [],  // how long each scored round's cloud was up
 }
@@ -121,13 +121,13 @@ pub fn Connection.play_by_sight(edit self, time: Duration, flow: Flow) {
 fn Connection.look(edit self) {
   screen = @text()
   if screen.contains("lock in") {
-    expect @times_up.any((_, time) => time >= 800ms)
+    expect @times_shown.any((_, time) => time >= 800ms)
     @process.type_text(enter)
     return
   }
 
-  if screen.contains("Points:") and @times_up.keys().first() is some(first) {
-    expect @times_up.all((dots, _) => screen.contains(" {dots.size} dots."))
+  if screen.contains("Points:") and @times_shown.keys().first() is some(first) {
+    expect @times_shown.all((dots, _) => screen.contains(" {dots.size} dots."))
     @check_round(first.size)
   }
 
@@ -136,13 +136,13 @@ fn Connection.look(edit self) {
 
 // Once the terminal has confirmed anything, a count is of a cloud that was up for a whole flash.
 fn Connection.check_round(edit self, count: Int) {
-  times = @times_up.filter_map((dots, time) => if dots.size == count { time } else { none })
+  times = @times_shown.filter_map((dots, time) => if dots.size == count { time } else { none })
 
   // An earlier cloud of the same count may have been called off.
-  time_up = times.last() else 0s
-  if @has_replied { expect time_up >= 800ms }
-  @scored.push(time_up)
-  @times_up.clear()
+  time_shown = times.last() else 0s
+  if @has_replied { expect time_shown >= 800ms }
+  @scored.push(time_shown)
+  @times_shown.clear()
 }
 
 pub fn Connection.resize(edit self, columns: tui.Dimension, rows: tui.Dimension) {
@@ -153,7 +153,7 @@ pub fn Connection.resize(edit self, columns: tui.Dimension, rows: tui.Dimension)
 
 pub fn Connection.stall(edit self, time: Duration) {
   wait(time)
-  if not @dots.is_empty() { @times_up.get_or_insert(@dots, 0s) += time }
+  if not @dots.is_empty() { @times_shown.get_or_insert(@dots, 0s) += time }
 }
 
 pub fn Connection.flow(edit self, time: Duration, bytes_a_second: Size? = none) {

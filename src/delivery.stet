@@ -19,7 +19,7 @@ type Stage = no_cloud | unsent | sending | sent | up(since: MonotonicTime)
 // confirmed that cloud and hadn't, so the time that was taken on trust no longer counts.
 pub type Tracker {
   stage: Stage = :no_cloud,
-  time_up_before: Duration = 0s,  // This leaves out the time since the cloud last arrived.
+  time_shown_before: Duration = 0s,  // This leaves out the time since the cloud last arrived.
   requests: Size = 0,
   replies: Size = 0,
   cloud_request: Size = 0,  // the number of the first request behind the cloud's latest frame
@@ -47,19 +47,19 @@ pub fn Tracker.follow_flash(edit self, is_flashing: Bool, now: MonotonicTime) ->
     @stage = :no_cloud
   } else if @stage is :no_cloud {
     @stage = :unsent
-    @time_up_before = 0s
+    @time_shown_before = 0s
   }
 
-  @time_up(now)
+  @time_shown(now)
 }
 
-fn Tracker.time_up(self, now: MonotonicTime) -> Duration {
-  if @stage is :up(since) { @time_up_before + (now - since) } else { @time_up_before }
+fn Tracker.time_shown(self, now: MonotonicTime) -> Duration {
+  if @stage is :up(since) { @time_shown_before + (now - since) } else { @time_shown_before }
 }
 
 // Stops the cloud's time until it has been sent again, and has arrived.
 fn Tracker.take_down(edit self, now: MonotonicTime) {
-  @time_up_before = @time_up(now)
+  @time_shown_before = @time_shown(now)
   if @stage is not :no_cloud { @stage = :unsent }
 }
 
@@ -120,7 +120,7 @@ fn Tracker.count_replies(edit self, input: [u8]) -> Size {
 }
 
 fn Tracker.withdraw_trust(edit self) {
-  @time_up_before = 0s
+  @time_shown_before = 0s
   if @stage is :up(_) { @stage = :sent }
   @on_change.wake_all()
 }

@@ -18,8 +18,8 @@ pub type Phase =
   | guess(Question)
   | answer(Round, Cloud)
   | too_small    // The window had no room for a cloud.
-  | called_off   // The window was resized during the flash.
-  | unconfirmed  // The question was withdrawn, as its cloud may not have been seen.
+  | resized      // The round was called off, as the window was resized during the flash.
+  | unconfirmed  // The round was called off at its question, as its cloud may not have been seen.
 
 // `record` covers the `earlier` sessions too, and `rounds` only this one.
 pub type Game {
@@ -74,16 +74,16 @@ pub fn Game.new(record: Record, seed: u64) -> Game {
 }
 
 pub fn Game.is_between_rounds(self) -> Bool {
-  @phase is :welcome | :answer(_, _) | :too_small | :called_off | :unconfirmed
+  @phase is :welcome | :answer(_, _) | :too_small | :resized | :unconfirmed
 }
 
 // A terminal may cut or rewrap what's on it as it's resized, so nobody knows which dots were seen.
 pub fn Game.resize(edit self, window: Window) {
   claim @window == window
   claim @phase
-    == if old @phase is :flash(_) and window != old @window { :called_off } else { old @phase }
+    == if old @phase is :flash(_) and window != old @window { :resized } else { old @phase }
 
-  if @phase is :flash(_) and window != @window { @phase = :called_off }
+  if @phase is :flash(_) and window != @window { @phase = :resized }
   @window = window
 }
 

@@ -40,7 +40,7 @@ test "a resize during the flash calls the round off" {
   game.resize(Window { columns: each(79, 81), rows: 24 })
   game.end_flash()
   game.lock_in()
-  expect game.phase is :called_off and game.rounds.is_empty()
+  expect game.phase is :resized and game.rounds.is_empty()
 }
 
 test "a window that's too small gets no flash until it's enlarged" {

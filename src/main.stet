@@ -90,8 +90,8 @@ fn run_on_screen(edit state: State, path: Path) -> ui.Ending {
   (ending, received) = terminal.full_screen(time_to_stop, screen => with ScreenIo = screen.io() {
     with Delivery = Tracker.new(on_change), ScreenIo = TrackedScreen {} {
       ui.run(edit state, options, (edit draft, edit provider) => with ui.View = edit provider {
-        time_up = Delivery.follow_flash(draft.app.game.phase is :flash(_), Clock.monotonic())
-        view.show(edit draft.app, reported_window(), time_up)
+        time_shown = Delivery.follow_flash(draft.app.game.phase is :flash(_), Clock.monotonic())
+        view.show(edit draft.app, reported_window(), time_shown)
         draft.save_new_round(path)
       })
     }

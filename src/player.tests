@@ -13,7 +13,7 @@ pub const get_ready_time = 600ms
 pub const flash_time = 800ms
 
 // `window` is the size that the terminal reports. A cloud is up from the moment that it's drawn.
-pub data Player { app: App, session: ui.Session, window: Window, time_up: Duration = 0s }
+pub data Player { app: App, session: ui.Session, window: Window, time_shown: Duration = 0s }
 
 pub fn Player.new(columns: Int, rows: Int, seed: u64 = 1, record: Record = Record.new()) -> Player {
   Player {
@@ -25,9 +25,9 @@ pub fn Player.new(columns: Int, rows: Int, seed: u64 = 1, record: Record = Recor
 
 pub fn Player.frame(edit self) -> tui.Frame {
   edit app = @app
-  (window, time_up) = (@window, @time_up)
+  (window, time_shown) = (@window, @time_shown)
   @session.render((edit provider) => with ui.View = edit provider {
-    view.show(edit app, window, time_up)
+    view.show(edit app, window, time_shown)
   })
 }
 
@@ -42,8 +42,8 @@ pub fn Player.press(edit self, keys: Str) -> Text {
 
 pub fn Player.wait(edit self, time: Duration) -> Text {
   @session.advance(time)
-  if @app.game.phase is :get_ready { @time_up = 0s }
-  if @app.game.phase is :flash(_) { @time_up += time }
+  if @app.game.phase is :get_ready { @time_shown = 0s }
+  if @app.game.phase is :flash(_) { @time_shown += time }
   @screen()
 }
 

@@ -229,7 +229,7 @@ test "with no stall, a flash takes 0.8 s, whether or not the terminal confirms i
       line.lock_in()
     }
 
-    expect line.scored.size == 3 and line.scored.all(time_up => 800ms <= time_up <= 830ms)
+    expect line.scored.size == 3 and line.scored.all(time_shown => 800ms <= time_shown <= 830ms)
   })
 }
 

@@ -69,14 +69,14 @@ pub data App { game: Game, page: Page = :round, span: Span = :all_rounds, warnin
 //
 // `reported` is the size that the terminal gives at this moment. The library's own can be too
 // large, since it may run a timer before it hears of a resize, and it assumes 80 by 24 if there's
-// no size. `time_up` is how long the latest cloud has been up on the terminal.
-pub fn show(edit app: App, reported: Window, time_up: Duration) {
+// no size. `time_shown` is how long the latest cloud has been up on the terminal.
+pub fn show(edit app: App, reported: Window, time_shown: Duration) {
   // No question is asked or scored on a cloud that hasn't been up for a whole flash.
-  claim if time_up < 800ms { Game.end_flash never called }
-  claim if time_up < 800ms { app.game.rounds == old app.game.rounds }
+  claim if time_shown < 800ms { Game.end_flash never called }
+  claim if time_shown < 800ms { app.game.rounds == old app.game.rounds }
 
   // Nothing else gets me out of a question.
-  claim if time_up >= 800ms { Game.withdraw_question never called }
+  claim if time_shown >= 800ms { Game.withdraw_question never called }
 
   // Game's claims are about its methods, so they'd all hold if a key started a new game.
   claim app.game.earlier == old app.game.earlier
@@ -89,7 +89,7 @@ pub fn show(edit app: App, reported: Window, time_up: Duration) {
       rows: min(rows, reported.rows),
     })
 
-    handle_events(edit app, time_up)
+    handle_events(edit app, time_shown)
     match app.game.phase {
       :get_ready => show_get_ready()
       :flash(cloud) => show_cloud(cloud)
@@ -100,9 +100,9 @@ pub fn show(edit app: App, reported: Window, time_up: Duration) {
 }
 
 // Space starts a round and Enter ends one, so holding down either can't play rounds unseen.
-fn handle_events(edit app: App, time_up: Duration) {
-  // This comes first, since `time_up` says nothing of a flash that starts below.
-  time_flash(edit app.game, time_up)
+fn handle_events(edit app: App, time_shown: Duration) {
+  // This comes first, since `time_shown` says nothing of a flash that starts below.
+  time_flash(edit app.game, time_shown)
   if app.game.is_between_rounds() { handle_keys_between_rounds(edit app) }
   edit game = app.game
   if game.phase is :get_ready and ui.after("get ready", get_ready_time) { game.start_flash() }
@@ -117,8 +117,8 @@ fn handle_events(edit app: App, time_up: Duration) {
   if ui.is_pressed(:char('q'), help: "quit") { ui.quit() }
 }
 
-fn time_flash(edit game: Game, time_up: Duration) {
-  time_left = flash_time - time_up
+fn time_flash(edit game: Game, time_shown: Duration) {
+  time_left = flash_time - time_shown
 
   // The timer runs on while the cloud is down, so it only says when to look again.
   if game.phase is :flash(_) and ui.every("flash", time_left) and time_left <= 0s {
@@ -252,7 +252,7 @@ fn show_round(game: Game, height: ui.Length) {
     :too_small => ui.text(
       "Too small for a cloud. Make the window at least {patterns.min_columns} by {patterns.min_rows}."
     )
-    :called_off => ui.text("The window was resized during the flash, so that round doesn't count.")
+    :resized => ui.text("The window was resized during the flash, so that round doesn't count.")
     :unconfirmed =>
       ui.text("The terminal didn't confirm the flash in time, so that round doesn't count.")
     :get_ready | :flash(_) => {}

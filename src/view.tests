@@ -76,7 +76,7 @@ test "a question is withdrawn, with its reason, if its cloud's time is taken bac
   (columns, rows) = each((80, 24), (30, 10))
   var player = Player.new(columns, rows)
   _ = player.watch()
-  player.time_up = 0s
+  player.time_shown = 0s
   expect prose(player.press(enter))
     .contains("The terminal didn't confirm the flash in time, so that round doesn't count.")
   expect player.app.game.rounds.is_empty()
