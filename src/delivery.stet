@@ -7,19 +7,16 @@
 // before a stall.
 import screen_io { ScreenIo }
 import tasks
+import ./cloud_timer { CloudTimer }
 
 const status_request = "\x1b[5n"
 const status_reply = "\x1b[0n"
-
-// How far the cloud that's being flashed has got.
-type Stage = no_cloud | unsent | sending | sent | up(since: MonotonicTime)
 
 // The first frame has a request too. A terminal that has never replied isn't waited for, and a
 // cloud is then taken to have arrived once it's sent. Its first reply shows that it could have
 // confirmed that cloud and hadn't, so the time that was taken on trust no longer counts.
 pub type Tracker {
-  stage: Stage = :no_cloud,
-  time_shown_before: Duration = 0s,  // This leaves out the time since the cloud last arrived.
+  timer: CloudTimer = CloudTimer.new(),
   requests: Size = 0,
   replies: Size = 0,
   cloud_request: Size = 0,  // the number of the first request behind the cloud's latest frame
@@ -42,26 +39,11 @@ pub fn Tracker.new(on_change: tasks.Notify) -> Tracker { Tracker { on_change } }
 
 // Call this with each run of the view. It returns how long the latest cloud has been up.
 pub fn Tracker.follow_flash(edit self, is_flashing: Bool, now: MonotonicTime) -> Duration {
-  if not is_flashing {
-    @take_down(now)
-    @stage = :no_cloud
-  } else if @stage is :no_cloud {
-    @stage = :unsent
-    @time_shown_before = 0s
-  }
-
-  @time_shown(now)
+  if is_flashing { @timer.begin_flash() } else { @timer.end_flash(now) }
+  @timer.time_shown(now)
 }
 
-fn Tracker.time_shown(self, now: MonotonicTime) -> Duration {
-  if @stage is :up(since) { @time_shown_before + (now - since) } else { @time_shown_before }
-}
-
-// Stops the cloud's time until it has been sent again, and has arrived.
-fn Tracker.take_down(edit self, now: MonotonicTime) {
-  @time_shown_before = @time_shown(now)
-  if @stage is not :no_cloud { @stage = :unsent }
-}
+fn Tracker.take_down(edit self, now: MonotonicTime) { @timer.take_down(now) }
 
 // The shell gets any reply that comes while the program is stopped, and that may be the first.
 fn Tracker.ask_again(edit self) {
@@ -70,13 +52,9 @@ fn Tracker.ask_again(edit self) {
 
 // Returns what to send behind the frame.
 fn Tracker.start_frame(edit self, now: MonotonicTime) -> Text {
-  @take_down(now)
-  if @stage is :unsent {
-    @stage = :sending
-    @cloud_request = @requests + 1
-  }
-
-  if @stage is :sending or not @has_asked { @ask() } else { "" }
+  @timer.start_frame(now)
+  if @timer.is_sending() { @cloud_request = @requests + 1 }
+  if @timer.is_sending() or not @has_asked { @ask() } else { "" }
 }
 
 fn Tracker.ask(edit self) -> Text {
@@ -86,8 +64,8 @@ fn Tracker.ask(edit self) -> Text {
 }
 
 fn Tracker.finish_frame(edit self, now: MonotonicTime) {
-  if @stage is not :sending { return }
-  if @has_replied { @stage = :sent } else { @arrive(now) }
+  if not @timer.is_sending() { return }
+  if @has_replied { @timer.mark_sent() } else { @arrive(now) }
 }
 
 // Returns what to send in answer. A reply may be read before the write that asked for it returns.
@@ -102,7 +80,7 @@ fn Tracker.hear(edit self, input: [u8], now: MonotonicTime) -> Text {
 
   // Any more than were asked for are left over from another program.
   @replies = min(@replies + heard, @requests)
-  if @stage is not (:sending | :sent) { return "" }
+  if not @timer.is_on_its_way() { return "" }
   if @replies < @cloud_request { return @ask() }
   @arrive(now)
   ""
@@ -120,13 +98,12 @@ fn Tracker.count_replies(edit self, input: [u8]) -> Size {
 }
 
 fn Tracker.withdraw_trust(edit self) {
-  @time_shown_before = 0s
-  if @stage is :up(_) { @stage = :sent }
+  @timer.forget_time()
   @on_change.wake_all()
 }
 
 fn Tracker.arrive(edit self, now: MonotonicTime) {
-  @stage = :up(now)
+  @timer.arrive(now)
   @on_change.wake_all()
 }
 
