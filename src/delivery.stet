@@ -8,28 +8,30 @@
 import screen_io { ScreenIo }
 import tasks
 import ./cloud_timer { CloudTimer }
+import ./replies { ReplyFinder, Requests, status_request }
 
-const status_request = "\x1b[5n"
-const status_reply = "\x1b[0n"
+// What has to be written to the terminal after a frame or a read.
+pub table FollowUp | text: Str {
+  request          | status_request
+  nothing          | ""
+}
 
-// The first frame has a request too. A terminal that has never replied isn't waited for, and a
-// cloud is then taken to have arrived once it's sent. Its first reply shows that it could have
-// confirmed that cloud and hadn't, so the time that was taken on trust no longer counts.
+// A terminal that has never replied isn't waited for: a cloud is taken on trust to have arrived
+// once it's sent. To find out which kind of terminal this is, the first frame has a request too,
+// called the probe.
 pub type Tracker {
+  finder: ReplyFinder = ReplyFinder.new(),
+  requests: Requests = Requests.new(),
   timer: CloudTimer = CloudTimer.new(),
-  requests: Size = 0,
-  replies: Size = 0,
-  cloud_request: Size = 0,  // the number of the first request behind the cloud's latest frame
-  has_asked: Bool = false,
   has_replied: Bool = false,
-  recent_input: List<u8> = [],  // This may be the start of a reply.
-  on_change: tasks.Notify,
+  is_probe_due: Bool = true,
+  on_change: tasks.Notify,  // This has the view run again.
 }
 
 pub shared port Delivery = Tracker {
   follow_flash,
   take_down,
-  ask_again,
+  schedule_probe,
   start_frame,
   finish_frame,
   hear,
@@ -45,22 +47,23 @@ pub fn Tracker.follow_flash(edit self, is_flashing: Bool, now: MonotonicTime) ->
 
 fn Tracker.take_down(edit self, now: MonotonicTime) { @timer.take_down(now) }
 
-// The shell gets any reply that comes while the program is stopped, and that may be the first.
-fn Tracker.ask_again(edit self) {
-  if not @has_replied { @has_asked = false }
+// Has the next frame probe again, if the terminal has yet to reply. The shell gets any reply that
+// comes while the program is stopped, and that may be the first.
+fn Tracker.schedule_probe(edit self) {
+  if not @has_replied { @is_probe_due = true }
 }
 
-// Returns what to send behind the frame.
-fn Tracker.start_frame(edit self, now: MonotonicTime) -> Text {
+fn Tracker.start_frame(edit self, now: MonotonicTime) -> FollowUp {
   @timer.start_frame(now)
-  if @timer.is_sending() { @cloud_request = @requests + 1 }
-  if @timer.is_sending() or not @has_asked { @ask() } else { "" }
+  if @timer.is_sending() { @requests.await_next() }
+  if @timer.is_sending() or @is_probe_due { @request() } else { :nothing }
 }
 
-fn Tracker.ask(edit self) -> Text {
-  @has_asked = true
-  @requests += 1
-  status_request
+// Any request will do as the probe.
+fn Tracker.request(edit self) -> FollowUp {
+  @is_probe_due = false
+  @requests.count_request()
+  :request
 }
 
 fn Tracker.finish_frame(edit self, now: MonotonicTime) {
@@ -68,36 +71,25 @@ fn Tracker.finish_frame(edit self, now: MonotonicTime) {
   if @has_replied { @timer.mark_sent() } else { @arrive(now) }
 }
 
-// Returns what to send in answer. A reply may be read before the write that asked for it returns.
-//
-// Replies are all alike, so the cloud has arrived only once there are too many for the requests
-// ahead of it. Some of those may have been lost to the shell, which can't be told from their being
-// late. So until there are enough, each reply is met with another request.
-fn Tracker.hear(edit self, input: [u8], now: MonotonicTime) -> Text {
-  heard = @count_replies(input)
-  if heard == 0 { return "" }
-  if not replace(edit @has_replied, true) { @withdraw_trust() }
+// A reply may be read before the write that asked for it returns.
+fn Tracker.hear(edit self, input: [u8], now: MonotonicTime) -> FollowUp {
+  heard = @finder.count_in(input)
+  if heard == 0 { return :nothing }
+  if not @has_replied { @end_trust() }
+  @requests.count_replies(heard)
+  if not @timer.is_on_its_way() { return :nothing }
 
-  // Any more than were asked for are left over from another program.
-  @replies = min(@replies + heard, @requests)
-  if not @timer.is_on_its_way() { return "" }
-  if @replies < @cloud_request { return @ask() }
+  // Replies that are missing may have been lost to the shell, which can't be told from their being
+  // late. So until there are enough, each one is met with another request.
+  if @requests.is_waiting() { return @request() }
   @arrive(now)
-  ""
+  :nothing
 }
 
-fn Tracker.count_replies(edit self, input: [u8]) -> Size {
-  var count = 0
-  for byte in input {
-    @recent_input.push(byte)
-    if @recent_input.ends_with(status_reply) { count += 1 }
-  }
-
-  @recent_input = copy @recent_input.last_items(status_reply.size - 1)
-  count
-}
-
-fn Tracker.withdraw_trust(edit self) {
+// The first reply shows that the terminal could have confirmed the latest cloud and hadn't, so the
+// time that was taken on trust no longer counts.
+fn Tracker.end_trust(edit self) {
+  @has_replied = true
   @timer.forget_time()
   @on_change.wake_all()
 }
@@ -116,18 +108,18 @@ pub TrackedScreen is ScreenIo {
   // This also returns after a stop that wasn't by Ctrl-Z.
   fn wait_for_resize(self) -> ScreenIo.wait_for_resize {
     outcome = ScreenIo.wait_for_resize()
-    if outcome is :resized { Delivery.ask_again() }
+    if outcome is :resized { Delivery.schedule_probe() }
     outcome
   }
 
   fn suspend(self) -> ScreenIo.suspend {
     Delivery.take_down(Clock.monotonic())
-    Delivery.ask_again()
+    Delivery.schedule_probe()
     ScreenIo.suspend()
   }
 
   fn draw(self, text: Str) -> ScreenIo.draw {
-    outcome = ScreenIo.draw(text + Delivery.start_frame(Clock.monotonic()))
+    outcome = ScreenIo.draw(text + Delivery.start_frame(Clock.monotonic()).text)
     if outcome is :done { Delivery.finish_frame(Clock.monotonic()) }
     outcome
   }
@@ -135,10 +127,13 @@ pub TrackedScreen is ScreenIo {
   fn read(self, max_bytes: Size) -> ScreenIo.read {
     outcome = ScreenIo.read(max_bytes)
     :bytes(input) = outcome else return outcome
-    request = Delivery.hear(input, Clock.monotonic())
+    follow_up = Delivery.hear(input, Clock.monotonic())
 
     // The library cancels a read whenever a timer is due.
-    if not request.is_empty() { _ = tasks.uncanceled(forever, () => ScreenIo.draw(request)) }
+    if follow_up is :request {
+      _ = tasks.uncanceled(forever, () => ScreenIo.draw(follow_up.text))
+    }
+
     outcome
   }
 }
