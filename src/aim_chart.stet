@@ -3,9 +3,8 @@ import extra/term_ui as ui
 import extra/tui { Frame, Style }
 import ./plot { Plot, Point, margin }
 import ./scoring { Round }
+import ./styles { muted }
 import ./wording
-
-const muted = Style { dim: true }
 
 // Both axes end at the same multiple of this.
 const scale_step = 50

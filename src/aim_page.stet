@@ -4,11 +4,9 @@ import extra/tui { Run, Style }
 import ./aim { Aim }
 import ./aim_chart
 import ./record { Record }
+import ./styles { finding_style, muted, strong }
 import ./summary { Summary }
 import ./wording
-
-const muted = Style { dim: true }
-const finding_style = Style { color: :magenta, bold: true }
 
 // The finding, the shift's sentence at its tallest, and the table between two gaps.
 const rows_with_table = 1 + 4 + 1 + 7 + 1
@@ -23,10 +21,7 @@ pub fn show(record: Record) {
   lines = table_lines(recent, record.older)
   table_width = max(lines[0].size, min_table_columns)
   ui.panel("Aim", height: :fill, padding: (1, 0), () => ui.with_size((columns, rows) => {
-    ui.label(
-      found.words(),
-      style: if found is :cannot_tell { Style { bold: true } } else { finding_style },
-    )
+    ui.label(found.words(), style: if found is :cannot_tell { strong } else { finding_style })
 
     wordings = shift_wordings(found, recent.rounds)
     if columns >= table_width and rows >= rows_with_table {

@@ -3,8 +3,8 @@ import extra/tui { Frame, Style }
 import ./plot { Braille, Plot, Point, draw_braille, margin }
 import ./record { Record }
 import ./scoring { Level }
+import ./styles { muted }
 
-const muted = Style { dim: true }
 const line_style = Style { color: :cyan }
 const marker_style = Style { color: :yellow, bold: true }
 

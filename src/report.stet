@@ -1,15 +1,14 @@
 // The panel that shows a record: its curve, its findings and its points.
 import extra/term_ui as ui
-import extra/tui { Run, Style }
+import extra/tui { Run }
 import ./aim { Aim }
 import ./curve
 import ./findings { Advice, Findings }
 import ./record { Record }
 import ./scoring { Level, Round }
+import ./styles { finding_style, muted, strong }
 import ./verdict { Verdict }
 
-const muted = Style { dim: true }
-const finding_style = Style { color: :magenta, bold: true }
 const figures_width = 32
 const min_curve_width = 36
 
@@ -106,10 +105,7 @@ fn show_figures(record: Record, found: Findings, session: Record) {
 
 fn show_headline(found: Findings) {
   headline = found.headline()
-  ui.label(
-    headline.words,
-    style: if headline is :cannot_tell { Style { bold: true } } else { finding_style },
-  )
+  ui.label(headline.words, style: if headline is :cannot_tell { strong } else { finding_style })
 }
 
 table mark(found: Verdict) -> Str {

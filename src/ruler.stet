@@ -1,6 +1,7 @@
 // Draws a range on a number line, with the true count once that's known.
 import extra/tui { Frame, Style }
 import ./scoring { Count, Range }
+import ./styles { muted, strong }
 
 pub const rows = 3
 const label_step = 50
@@ -8,7 +9,6 @@ const label_step = 50
 // The truth is marked on the first row, above the line and its labels.
 pub fn draw(edit frame: Frame, range: Range, style: Style, truth: Count? = none) {
   columns = frame.columns
-  muted = Style { dim: true }
   frame.put(0, 1, "─".repeat(columns), muted)
   for count in 0..=scoring.max_count by label_step {
     frame.put(column_of(count, columns), 1, "┬", muted)
@@ -19,9 +19,7 @@ pub fn draw(edit frame: Frame, range: Range, style: Style, truth: Count? = none)
     frame.put(column, 1, "█", style)
   }
 
-  if truth is some(count) {
-    frame.put(column_of(count, columns), 0, "▼", Style { bold: true })
-  }
+  if truth is some(count) { frame.put(column_of(count, columns), 0, "▼", strong) }
 }
 
 fn column_of(count: Int, columns: Size) -> Int {

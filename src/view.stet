@@ -9,6 +9,7 @@ import ./record { Record }
 import ./report { Span }
 import ./ruler
 import ./scoring { Round }
+import ./styles { muted, strong }
 import ./wording
 
 const get_ready_time = 600ms
@@ -18,8 +19,6 @@ const flash_time = 800ms
 // edge. This is one cell wide everywhere.
 const dot = "◉"
 
-const strong = Style { bold: true }
-const muted = Style { dim: true }
 const accent = Style { color: :cyan, bold: true }
 
 // The keys that move the bounds. Each hand has a bound, and its outer keys take the big steps.
