@@ -24,8 +24,7 @@ pub fn show(rounds: [Round]) {
   ui.canvas((edit frame) => draw(edit frame, rounds))
   ui.label("middle of your range", style: muted, align: :right)
   key = Mark.all.map(mark => "{mark.symbol} {mark.name}").join("  ")
-  wordings: List<Text> = ["{key}  ⠔⠊ perfect aim", key]
-  wording.show_longest(wordings.map(text => [tui.Run { text, style: muted }]), height: :fixed(1))
+  wording.show_longest(["{key}  ⠔⠊ perfect aim", key], muted, height: :fixed(1))
 }
 
 fn middle(round: Round) -> F64 { F64(round.range.low + round.range.high) / 2.0 }

@@ -1,6 +1,6 @@
 // The page that shows which way a player misses, and what moving their ranges would have earned.
 import extra/term_ui as ui
-import extra/tui { Run, Style }
+import extra/tui { Style }
 import ./aim { Aim }
 import ./aim_chart
 import ./record { Record }
@@ -36,7 +36,7 @@ pub fn show(record: Record) {
     } else {
       ui.label("{heading(recent)}:", style: muted)
       ui.label("{recent.too_low} too low, {recent.too_high} too high")
-      if not wordings.is_empty() { wording.show_longest(wordings.map(text => [Run { text }])) }
+      if not wordings.is_empty() { wording.show_longest(wordings) }
     }
   }))
 }
@@ -93,6 +93,5 @@ fn show_table(lines: [Text]) {
   }
 
   ui.label("")
-  wordings: List<Text> = ["A miss is too low if the count was above your range.", ""]
-  wording.show_longest(wordings.map(text => [Run { text, style: muted }]))
+  wording.show_longest(["A miss is too low if the count was above your range.", ""], muted)
 }

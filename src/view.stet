@@ -237,9 +237,7 @@ fn show_warning(warning: Str) {
     summary
   }
 
-  wordings: List<Text> = [warning, without_file, summary]
-  style = ui.theme().error
-  wording.show_longest(wordings.map(text => [Run { text, style }]), height: :fixed(1))
+  wording.show_longest([warning, without_file, summary], ui.theme().error, height: :fixed(1))
 }
 
 fn show_round(game: Game, height: ui.Length) {
@@ -278,7 +276,7 @@ fn show_welcome() {
     task,
     "Dots flash by. Give a range for their number, just wide enough to be as sure as you're asked.",
   ]
-  wording.show_longest(wordings.map(text => [heading, Run { text }]))
+  wording.show_longest_styled(wordings.map(text => [heading, Run { text }]))
 }
 
 // Here and in the answer, the number line makes way if a warning has left too few rows.
@@ -306,7 +304,7 @@ fn show_question(question: Question, columns: Int, rows: Int) {
     "",
   ]
 
-  wording.show_longest(wordings.map(text => [Run { text, style: muted }]))
+  wording.show_longest(wordings, muted)
 }
 
 fn key_rows(columns: Int) -> List<List<Run>> {
@@ -346,5 +344,5 @@ fn show_answer(round: Round, rows: Int) {
     style: muted,
   }
 
-  wording.show_longest([[points, working], [points]])
+  wording.show_longest_styled([[points, working], [points]])
 }
