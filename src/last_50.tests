@@ -162,7 +162,7 @@ test "every size of window names the last 50, and shows their findings and mean 
   rounds = List.filled_by(250, at => if at % 2 == 0 { far_out } else { too_wide })
   reading = Reading { headline: "Over- and underconfident", over: [90], under: [30] }
   record = Record.of(all_misses + rounds)
-  (has_played, warning) = each((false, ""), (true, ""), (true, long_warning))
+  (has_played, has_warning) = each((false, false), (true, false), (true, true))
   for columns in 30..=80 {
     for rows in [10, 11, 12, 15, 20, 21, 24] {
       var player = Player.new(columns, rows, record: record)
@@ -171,7 +171,7 @@ test "every size of window names the last 50, and shows their findings and mean 
         _ = player.press(set_0_to_0 + enter)
       }
 
-      player.app.warning = warning
+      if has_warning { player.app.warning = long_warning }
       whole = player.press(if rows < 20 { "c" } else { "" })
       recent = player.press("r")
       for screen in [whole, recent] {
@@ -182,7 +182,7 @@ test "every size of window names the last 50, and shows their findings and mean 
           "q quit",
         ])
         expect screen.contains("v view dots") == has_played
-        expect screen.contains(if warning.is_empty() { "◆" } else { "Not saved" })
+        expect screen.contains(if has_warning { "Not saved" } else { "◆" })
       }
 
       expect read_findings(whole) == Reading { ..reading, over: [50, 90] }

@@ -3,6 +3,7 @@
 // Flashes clouds of dots, asks for ranges, and shows how well calibrated they are.
 import cli
 import io
+import json
 import screen_io { ScreenIo }
 import settings
 import tasks
@@ -15,6 +16,7 @@ import ./game { Game }
 import ./history
 import ./record { Record }
 import ./view { App }
+import ./warning { Warning }
 
 // Trains your sense of how sure you are, with briefly flashed clouds of dots.
 data Options {
@@ -66,15 +68,22 @@ fn State.save_new_round(edit self, path: Path) {
   claim if old @tried == @app.game.rounds.size {
     @app.warning == old @app.warning
   } else {
-    @saved == @app.game.rounds.size or not @app.warning.is_empty()
+    @saved == @app.game.rounds.size or @app.warning is not none
   }
 
   claim if @saved != old @saved { history.save returned _ }
 
   if @tried == @app.game.rounds.size { return }
   @tried = @app.game.rounds.size
-  @app.warning = ""
-  @save(path) catch e { @app.warning = "Not saved: {e}" }
+  @app.warning = none
+  @save(path) catch e {
+    reason = match e {
+      io.Error(error) => "{error.reason}"
+      json.Error(error) => "{error.reason}"
+    }
+
+    @app.warning = Warning { problem: "{e}", reason }
+  }
 }
 
 // A terminal that has stopped reporting its size isn't known to have room for any dot.

@@ -4,7 +4,7 @@ import ./notebook { Noted, expect_panel_figures, is_mean_points }
 import ./player { Player, aim_screen, both_views, first_screen }
 import ./record { Record }
 import ./samples {
-  Changes, Results, record_at, record_from, record_with_hits, results_after, round_of,
+  Changes, Results, long_warning, record_at, record_from, record_with_hits, results_after, round_of,
 }
 import ./scoring { Level, Round }
 import ./sight { Reading, aim_column, expect_whole, number_after, read_explanation, read_findings }
@@ -143,7 +143,7 @@ test "every window shows the same findings" (
     _ = player.press(enter)
   }
 
-  if has_warning { player.app.warning = "Not saved" }
+  if has_warning { player.app.warning = long_warning }
   curve = player.press("c")
   expect read_findings(curve) == read_findings(first_screen(player.app.game.record))
   expect not curve.contains("…") and (has_warning or curve.contains("◆"))

@@ -4,6 +4,7 @@ import ./keystrokes {
 import ./player { Player }
 import ./samples { long_warning }
 import ./sight { columns_of, expect_whole, number_after }
+import ./warning { Warning }
 
 test "no line of a round is cut off in a small window" {
   (columns, rows) = each((30, 10), (40, 12), (60, 20))
@@ -21,7 +22,7 @@ test "no line of a round is cut off in a small window" {
 }
 
 // A failed save's warning stays through the next question.
-fn expect_whole_round(columns: Int, rows: Int, seed: u64, keys: Str, warning: Str) {
+fn expect_whole_round(columns: Int, rows: Int, seed: u64, keys: Str, warning: Warning?) {
   var player = Player.new(columns, rows, seed)
   expect_whole(player.screen(), ["How often", "sure?", "space flash", "c curve", "m aim", "q quit"])
 
@@ -44,8 +45,8 @@ fn expect_whole_round(columns: Int, rows: Int, seed: u64, keys: Str, warning: St
     "q quit",
   ])
   for screen in [question, answer] {
-    expect screen.contains("Not saved") == not warning.is_empty()
-    expect screen.contains("┬") or not warning.is_empty()
+    expect screen.contains("Not saved") == (warning is not none)
+    expect screen.contains("┬") or warning is not none
   }
 }
 
@@ -54,7 +55,7 @@ test "every size of window shows whole phrases" {
   set_time_limit(120s)
   for columns in 30..=80 {
     for rows in [10, 11, 12, 13, 14, 15, 19, 20] {
-      expect_whole_round(columns, rows, u64(columns), set_190_to_200, "")
+      expect_whole_round(columns, rows, u64(columns), set_190_to_200, none)
     }
   }
 }
@@ -72,7 +73,7 @@ test "any round is shown in whole phrases, with or without a warning" (
     rows / 16 + 10,
     seed,
     keys,
-    if has_warning { long_warning } else { "" },
+    if has_warning { long_warning } else { none },
   )
 }
 

@@ -1,6 +1,7 @@
 // Records for other tests to judge and to show.
 import ./record { Record }
 import ./scoring { Count, Level, Range, Round }
+import ./warning { Warning }
 
 // The player was this sure of `low` to `high`, and `truth` dots were shown.
 pub fn round_of(level: Level, low: Count, high: Count, truth: Count) -> Round {
@@ -112,6 +113,8 @@ pub fn blocks(times: Size, hits: [Int]) -> List<Round> {
   })
 }
 
-// A failed save's warning, with its file and its reason.
-pub const long_warning =
-  `Not saved: "/home/annabel/.local/share/dots/history.json": no space left on the disk`
+// The whole of this one doesn't fit in 80 columns.
+pub const long_warning = Warning {
+  problem: `"/home/annabel/.local/share/dots/history.json": no space left on the disk`,
+  reason: "no space left on the disk",
+}

@@ -10,6 +10,7 @@ import ./report { Span }
 import ./ruler
 import ./scoring { Round }
 import ./styles { muted, strong }
+import ./warning { Warning }
 import ./wording
 
 const get_ready_time = 600ms
@@ -60,7 +61,7 @@ const wrap_after_recent = 30
 // What the player has chosen to look at between rounds.
 pub type Page = round | curve | aim | dots
 
-pub data App { game: Game, page: Page = :round, span: Span = :all_rounds, warning: Text = "" }
+pub data App { game: Game, page: Page = :round, span: Span = :all_rounds, warning: Warning? = none }
 
 // This runs again after every key or timer, so it changes the state only inside a handler. The
 // exceptions are telling the game the window's size and withdrawing a question, which do nothing
@@ -212,7 +213,7 @@ fn show_game(app: App) {
     }
   }
 
-  if not app.warning.is_empty() { show_warning(app.warning) }
+  if app.warning is some(warning) { warning.show() }
   ui.column(width: keys_width(app), () => ui.key_help())
 }
 
@@ -226,18 +227,6 @@ fn keys_width(app: App) -> ui.Length {
   :fixed(
     if app.can_switch_span() and app.span is :all_rounds { wrap_after_recent } else { keys_wrap }
   )
-}
-
-// A warning reads "Not saved: FILE: REASON". The file is the first to be left out.
-fn show_warning(warning: Str) {
-  summary = warning.cut(':').0
-  without_file = if warning.cut_last(':').1 is some(reason) {
-    "{summary}:{reason}"
-  } else {
-    summary
-  }
-
-  wording.show_longest([warning, without_file, summary], ui.theme().error, height: :fixed(1))
 }
 
 fn show_round(game: Game, height: ui.Length) {

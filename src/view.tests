@@ -32,7 +32,7 @@ test "every dot can be seen in its place, and nothing else shares the screen" (
   columns: u8,
   rows: u8,
   seed: u64,
-  warning: Text,
+  warning: Warning?,
   was_on_curve: Bool,
 ) {
   var player =

@@ -8,7 +8,8 @@ test "a failed save is shown with the answer and with the curve, in any window" 
 ) {
   var player = Player.new(Int(columns) + 30, rows / 4 + 10)
   _ = player.watch()
-  player.app.warning = "Not saved: the disk is full, and this goes on for longer than a row"
+  reason = "the disk is full, and this goes on for longer than a row"
+  player.app.warning = Warning { problem: reason, reason }
   expect player.press(enter).contains("Not saved") and player.press("c").contains("Not saved")
   expect player.frame().runs().any(row => row.any(run => {
     run.text.contains("Not saved") and run.style.color is :red and run.style.background is :usual
@@ -16,8 +17,11 @@ test "a failed save is shown with the answer and with the curve, in any window" 
 }
 
 test "a warning keeps its reason where there's no room for the file" {
-  (columns, expected) =
-    each((100, long_warning), (60, "Not saved: no space left on the disk"), (30, "Not saved"))
+  (columns, expected) = each(
+    (100, `Not saved: "/home/annabel/.local/share/dots/history.json": no space left on the disk`),
+    (60, "Not saved: no space left on the disk"),
+    (30, "Not saved"),
+  )
   var player = Player.new(columns, 24)
   player.app.warning = long_warning
   expect player.screen().lines().has(expected)
