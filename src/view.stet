@@ -1,17 +1,14 @@
 // What the screen shows, and what each key does.
 import extra/term_ui as ui
-import extra/tui { Run, Style }
+import extra/tui
 import ./aim_page
 import ./cloud { Cloud, Window }
-import ./game { Game, Question }
-import ./patterns
+import ./game { Game }
 import ./record { Record }
 import ./report { Span }
-import ./ruler
-import ./scoring { Round }
+import ./round_panel
 import ./styles { muted, strong }
 import ./warning { Warning }
-import ./wording
 
 const get_ready_time = 600ms
 const flash_time = 800ms
@@ -19,8 +16,6 @@ const flash_time = 800ms
 // The more usual ● and • are two cells wide on East Asian terminals, which could push a dot off the
 // edge. This is one cell wide everywhere.
 const dot = "◉"
-
-const accent = Style { color: :cyan, bold: true }
 
 // The keys that move the bounds. Each hand has a bound, and its outer keys take the big steps.
 data Nudge { key: tui.Key, low: i8 = 0, high: i8 = 0 }
@@ -43,9 +38,6 @@ const nudges = [
 // The round's panel is this tall when the curve is below it, as it is in a window of `tall_rows`.
 const round_rows = 9
 const tall_rows = 20
-
-// The question has room for the arrows' help beside the letters' from this width.
-const wide_keys_columns = 48
 
 // Between rounds, the list of keys needs the first width to fit in one row, or the second if it
 // has `v`, and it needs the third on top if it has `r`.
@@ -206,9 +198,9 @@ fn show_game(app: App) {
   match app.page {
     :aim => aim_page.show(game.record)
     :curve => report.show(game.record, Record.of(game.rounds), app.span)
-    :round | :dots if game.window.rows < tall_rows => show_round(game, :fill)
+    :round | :dots if game.window.rows < tall_rows => round_panel.show(game, :fill)
     :round | :dots => {
-      show_round(game, :fixed(round_rows))
+      round_panel.show(game, :fixed(round_rows))
       report.show(game.record, Record.of(game.rounds), app.span)
     }
   }
@@ -227,111 +219,4 @@ fn keys_width(app: App) -> ui.Length {
   :fixed(
     if app.can_switch_span() and app.span is :all_rounds { wrap_after_recent } else { keys_wrap }
   )
-}
-
-fn show_round(game: Game, height: ui.Length) {
-  padding = if game.window.columns > patterns.min_columns + 1 { 1 } else { 0 }
-  ui.panel(title(game), height: height, padding: (padding, 0), () => match game.phase {
-    :welcome => show_welcome()
-    :guess(question) => ui.with_size((columns, rows) => show_question(question, columns, rows))
-    :answer(round, _) => ui.with_size((_, rows) => show_answer(round, rows))
-    :too_small => ui.text(
-      "Too small for a cloud. Make the window at least {patterns.min_columns} by {patterns.min_rows}."
-    )
-    :resized => ui.text("The window was resized during the flash, so that round doesn't count.")
-    :unconfirmed =>
-      ui.text("The terminal didn't confirm the flash in time, so that round doesn't count.")
-    :get_ready | :flash(_) => {}
-  })
-}
-
-fn title(game: Game) -> Text {
-  match game.phase {
-    :guess(_) => "Round {game.record.round_count() + 1}"
-    :answer(_, _) => "Round {game.record.round_count()}"
-    else => "Dot Count Calibration"
-  }
-}
-
-fn show_welcome() {
-  heading = Run { text: "How often are you right when you're 90% sure?\n", style: accent }
-  task = "A cloud of dots flashes by. Give a range for their number, just wide enough that you're as sure as you're asked to be."
-  prices = "A round is worth {scoring.perfect_points} points, less a charge for your range's width and for how far you miss."
-  honesty = "An honest range earns the most in the long run."
-  wordings: List<Text> = [
-    "{task}\n\n{prices} {honesty}",
-    "{task} {prices} {honesty}",
-    "{task} {honesty}",
-    task,
-    "Dots flash by. Give a range for their number, just wide enough to be as sure as you're asked.",
-  ]
-  wording.show_longest_styled(wordings.map(text => [heading, Run { text }]))
-}
-
-// Here and in the answer, the number line makes way if a warning has left too few rows.
-fn show_question(question: Question, columns: Int, rows: Int) {
-  range = question.range
-  ui.styled_text([
-    Run { text: "Be " },
-    Run { text: "{question.level.percent}% sure", style: Style { color: :yellow, bold: true } },
-    Run { text: ": " },
-    Run { text: "{range.low} to {range.high}", style: accent },
-    Run { text: " dots" },
-  ])
-
-  keys = key_rows(columns)
-  if rows >= 1 + ruler.rows + keys.size {
-    ui.canvas(height: :fixed(ruler.rows), (edit frame) => ruler.draw(edit frame, range, accent))
-  }
-
-  for row in keys { ui.styled_text(row, wraps: false) }
-
-  if_hit = Round { level: question.level, range, truth: range.low }.points()
-  wordings: List<Text> = [
-    "A hit scores {if_hit}, and a miss {scoring.miss_price} less for each dot that it's out.",
-    "A hit scores {if_hit}.",
-    "",
-  ]
-
-  wording.show_longest(wordings, muted)
-}
-
-fn key_rows(columns: Int) -> List<List<Run>> {
-  low = explain_keys("a s d f", "low  -10 -1 +1 +10")
-  high = explain_keys("h j k l", "high -10 -1 +1 +10")
-  slide = explain_keys("← →", "slide")
-  widen = explain_keys("↑ ↓", "widen, narrow")
-  if columns < wide_keys_columns { return [low, high, slide + [Run { text: "  " }] + widen] }
-  gap = [Run { text: "     " }]
-  [low + gap + slide, high + gap + widen]
-}
-
-fn explain_keys(keys: Str, help: Str) -> List<Run> {
-  [Run { text: keys, style: strong }, Run { text: " {help}" }]
-}
-
-fn show_answer(round: Round, rows: Int) {
-  range = round.range
-  style = Style { color: if round.is_hit() { :green } else { :red }, bold: true }
-  outcome = if round.is_hit() { "Hit!" } else { "Missed by {round.miss_distance()}." }
-  ui.styled_text([
-    Run { text: "{round.truth} dots. ", style: strong },
-    Run { text: outcome, style },
-  ])
-
-  if rows >= ruler.rows + 3 {
-    ui.canvas(height: :fixed(ruler.rows), (edit frame) => {
-      ruler.draw(edit frame, range, style, round.truth)
-    })
-  }
-
-  ui.label("{round.level.percent}% sure of {range.low} to {range.high}")
-  miss = if round.is_hit() { "" } else { " - {round.miss_cost()} for the miss" }
-  points = Run { text: "Points: {round.points()}", style: strong }
-  working = Run {
-    text: " = {scoring.perfect_points} - {round.width_cost()} for width{miss}",
-    style: muted,
-  }
-
-  wording.show_longest_styled([[points, working], [points]])
 }
