@@ -10,12 +10,13 @@ import tasks
 import terminal
 import uuid
 import extra/term_ui as ui
+import ./app { App }
 import ./cloud { Window }
 import ./delivery { Delivery, TrackedScreen, Tracker }
 import ./game { Game }
 import ./history
 import ./record { Record }
-import ./view { App }
+import ./view
 import ./warning { Warning }
 
 // Trains your sense of how sure you are, with briefly flashed clouds of dots.

@@ -1,12 +1,13 @@
 // A player for tests that run the view with no terminal.
 import extra/term_ui as ui
 import extra/tui
+import ./app { App }
 import ./cloud { Window }
 import ./game { Game }
 import ./record { Record }
 import ./scoring { Round }
 import ./sight { dot, expect_whole, visible_dots }
-import ./view { App }
+import ./view
 
 // These are the times that README.md gives, and not the view's own constants.
 pub const get_ready_time = 600ms

@@ -1,8 +1,10 @@
+import extra/tui
 import ./keystrokes { enter }
-import ./player { Player }
+import ./player { Player, flash_time, get_ready_time }
 import ./samples { record_at }
 import ./scoring { Level }
 import ./sight { prose, visible_dots }
+import ./warning { Warning }
 
 test "the dots show for a moment, and vanish before the level is named" {
   var player = Player.new(80, 24)
