@@ -24,39 +24,6 @@ const nudges = [
   Nudge { key: :down, low: 1, high: -1 },
 ]
 
-// Between rounds, the list of keys needs the first width to fit in one row, or the second if it
-// has `v`, and it needs the third on top if it has `r`.
-const keys_columns = 36
-const answer_keys_columns = 49
-const switch_key_columns = 10
-
-// Otherwise it's wrapped at the first of these, or at the second if its first row ends in "r
-// recent".
-const keys_wrap = 28
-const wrap_after_recent = 30
-
-pub fn handle_between_rounds(edit app: App) {
-  if ui.is_pressed(:char(' '), help: "flash") {
-    app.page = :round
-    app.game.start_round()
-  }
-
-  if ui.is_pressed(:char('c'), help: if app.page is :curve { "back" } else { "curve" }) {
-    app.toggle(:curve)
-  }
-
-  other_span = if app.span is :last_50 { "all" } else { "recent" }
-  if app.can_switch_span() and ui.is_pressed(:char('r'), help: other_span) { app.switch_span() }
-
-  if ui.is_pressed(:char('m'), help: if app.page is :aim { "back" } else { "aim" }) {
-    app.toggle(:aim)
-  }
-
-  if app.can_view_dots() and ui.is_pressed(:char('v'), help: "view dots") { app.toggle(:dots) }
-
-  if ui.is_pressed(:escape) { app.page = :round }
-}
-
 pub fn handle_question(edit game: Game) {
   for nudge in nudges {
     if ui.is_pressed(nudge.key) { game.nudge(nudge.low, nudge.high) }
@@ -65,20 +32,78 @@ pub fn handle_question(edit game: Game) {
   if ui.is_pressed(:enter, help: "lock in") { game.lock_in() }
 }
 
-pub fn handle_quit() {
-  if ui.is_pressed(:char('q'), help: "quit") { ui.quit() }
+// The keys between rounds, in the order that they're listed. A key that has changed what's shown is
+// listed with its `help_back`.
+table Shortcut | key: Char | label: Str | help: Str   | help_back: Str {
+  flash        | ' '       | "space"    | "flash"     | ""
+  curve        | 'c'       | "c"        | "curve"     | "back"
+  span         | 'r'       | "r"        | "recent"    | "all"
+  aim          | 'm'       | "m"        | "aim"       | "back"
+  dots         | 'v'       | "v"        | "view dots" | ""
+  quit         | 'q'       | "q"        | "quit"      | ""
 }
 
-pub fn show_list(app: App) { ui.column(width: keys_width(app), () => ui.key_help()) }
+fn Shortcut.works_in(self, app: App) -> Bool {
+  match self {
+    :span => app.can_switch_span()
+    :dots => app.can_view_dots()
+    :flash | :curve | :aim | :quit => true
+  }
+}
 
-// The library would wrap the list of keys at any word, so this ends its first row after a phrase.
-// It has as many rows for either span, so that switching doesn't resize the panel.
-fn keys_width(app: App) -> ui.Length {
-  var needed = if app.can_view_dots() { answer_keys_columns } else { keys_columns }
-  if app.can_switch_span() { needed += switch_key_columns }
-  if app.game.window.columns >= needed { return :auto }
+fn Shortcut.help_in(self, app: App) -> Str {
+  goes_back = match self {
+    :curve => app.page is :curve
+    :span => app.span is :last_50
+    :aim => app.page is :aim
+    :flash | :dots | :quit => false
+  }
 
-  :fixed(
-    if app.can_switch_span() and app.span is :all_rounds { wrap_after_recent } else { keys_wrap }
-  )
+  if goes_back { @help_back } else { @help }
+}
+
+// Asking this is also what puts a key in the list.
+fn is_pressed(shortcut: Shortcut, app: App) -> Bool {
+  shortcut.works_in(app) and ui.is_pressed(:char(shortcut.key), help: shortcut.help_in(app))
+}
+
+pub fn handle_between_rounds(edit app: App) {
+  if is_pressed(:flash, app) {
+    app.page = :round
+    app.game.start_round()
+  }
+
+  if is_pressed(:curve, app) { app.toggle(:curve) }
+  if is_pressed(:span, app) { app.switch_span() }
+  if is_pressed(:aim, app) { app.toggle(:aim) }
+  if is_pressed(:dots, app) { app.toggle(:dots) }
+  if ui.is_pressed(:escape) { app.page = :round }
+}
+
+// This one works during a round too.
+pub fn handle_quit(app: App) {
+  if is_pressed(:quit, app) { ui.quit() }
+}
+
+pub fn show_list(app: App) { ui.column(width: list_width(app), () => ui.key_help()) }
+
+// The library would wrap the list at any word, so this ends its first row after the third key.
+fn list_width(app: App) -> ui.Length {
+  listed = Shortcut.all.filter(shortcut => shortcut.works_in(app))
+  if app.game.window.columns >= row_width(listed) { return :auto }
+
+  // In a row with room for "r recent", the `m` would fit after "r all". In one for "m back", it
+  // won't.
+  shows_recent = app.can_switch_span() and app.span is :all_rounds
+  :fixed(row_width([:flash, :curve, if shows_recent { :span } else { :aim }]))
+}
+
+// The library lists keys as in "space flash  c curve". This allows for each key's longer help, so
+// that a change of help doesn't add a row and resize the panel.
+fn row_width(shortcuts: [Shortcut]) -> Size {
+  phrases = shortcuts.sum(shortcut => {
+    shortcut.label.size + " ".size + max(shortcut.help.size, shortcut.help_back.size)
+  })
+
+  phrases + "  ".size * (shortcuts.size - 1)
 }

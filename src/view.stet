@@ -60,7 +60,7 @@ fn handle_events(edit app: App, time_shown: Duration) {
   if app.game.is_between_rounds() { keys.handle_between_rounds(edit app) }
   timers.time_get_ready(edit app.game)
   if app.game.phase is :guess(_) { keys.handle_question(edit app.game) }
-  keys.handle_quit()
+  keys.handle_quit(app)
 }
 
 fn show_get_ready() {
