@@ -68,3 +68,20 @@ pub fn expect_column(column: Str, notes: [Noted]) {
   expect figures == "{notes.size} {hits} {too_low} {too_high}"
   expect is_mean_points(mean?.to_int() else panic("{column} has no mean"), notes)
 }
+
+// Returns the chance that a calibrated player's hits are this far out, on the same side.
+pub fn chance_by_luck(level: Level, hits: Int, rounds: Int) -> F64 {
+  chance = F64(level.percent) / 100.0
+  is_high = 100 * hits > level.percent * rounds
+  var total = 0.0, log_exactly = F64(rounds) * (1.0 - chance).ln()
+  for count in 0..=rounds {
+    if count == hits or (count > hits) == is_high { total += log_exactly.exp() }
+    log_exactly += (F64(rounds - count) / F64(count + 1) * chance / (1.0 - chance)).ln()
+  }
+
+  total
+}
+
+// A level's verdict allows for many looks and six findings. So in these records, it may wait until
+// the chance is 7 in a million.
+pub const beyond_luck = 0.000001

@@ -3,13 +3,14 @@ import extra/term_ui as ui
 import extra/tui { Run }
 import ./aim { Aim }
 import ./curve
-import ./findings { Advice, Findings }
+import ./explanation
+import ./findings { Findings }
 import ./record { Record }
 import ./scoring { Level, Round }
 import ./styles { finding_style, muted, strong }
 import ./verdict { Verdict }
 
-const figures_width = 32
+pub const figures_width = 32
 const min_curve_width = 36
 
 // The borders, and a row each for the headline, the marks and the means, around the smallest curve.
@@ -86,7 +87,7 @@ fn show_curve(record: Record) { ui.canvas((edit frame) => curve.draw(edit frame,
 
 fn show_figures(record: Record, found: Findings, session: Record) {
   show_headline(found)
-  ui.text(explanation(record, found))
+  ui.text(explanation.of(record, found))
   ui.spacer()
   ui.label("said    hit   rounds", style: muted)
   for level in Level.all {
@@ -125,71 +126,6 @@ fn show_marks(found: Findings, columns: Int) {
 
   line = groups.join(", ")
   ui.label(if line.size <= columns { line } else { line.replace("%", "") }, style: finding_style)
-}
-
-fn explanation(record: Record, found: Findings) -> Text {
-  if record.round_count() == 0 { return "Your curve appears as you play." }
-  hits = record.hits().with_noun("hit", "hits")
-  counts = "{hits} against {record.expected_hits().to_fixed(1)} expected."
-  advice = found.advice()
-  if not (advice.wider_at.is_empty()
-      and advice.narrower_at.is_empty()
-      and advice.except_at.is_empty()) {
-    return "{counts} {advice_by_level(advice)}"
-  }
-
-  // The verdict doesn't take these as a sign of underconfidence, however many there are.
-  on_bound = record.hits() - record.clear_hits()
-  has_surplus = F64(record.hits()) > record.expected_hits()
-    or Level.all.any(level => verdict.is_spared_by_bounds(record, level))
-  match found.whole {
-    :overconfident => "{counts} That's unlikely to be luck, so try wider ranges."
-    :underconfident => "{counts} That's unlikely to be luck, so try narrower ranges."
-    // The last 50 can be lopsided with nothing found, if the whole record doesn't agree.
-    :cannot_tell if Findings.of(record).headline() is not :cannot_tell =>
-      "{counts} These 50 look off, but your whole record doesn't confirm it."
-    :cannot_tell if on_bound > 0 and has_surplus =>
-      "{counts} That could be luck, or the {on_bound.with_commas()} on a bound."
-    :cannot_tell => "{counts} That could be luck."
-  }
-}
-
-// Gives a sentence such as "Try wider ranges at 80% and 90%, and narrower at 30%.", or "Try wider
-// ranges, except at 30%."
-fn advice_by_level(advice: Advice) -> Text {
-  var parts = List<(Str, Text)>()
-  if not advice.wider_at.is_empty() { parts.push(("wider", " at {list_of(advice.wider_at)}")) }
-  if not advice.narrower_at.is_empty() {
-    parts.push(("narrower", " at {list_of(advice.narrower_at)}"))
-  }
-
-  the_rest = if parts.is_empty() { "" } else { " at the rest" }
-  match advice.elsewhere {
-    :overconfident => parts.push(("wider", the_rest))
-    :underconfident => parts.push(("narrower", the_rest))
-    :cannot_tell => {}
-  }
-
-  var sentence = ""
-  for at, (way, levels) in parts {
-    sentence.add(if at == 0 { "Try {way} ranges{levels}" } else { ", and {way}{levels}" })
-  }
-
-  if not advice.except_at.is_empty() { sentence.add(", except at {list_of(advice.except_at)}") }
-  sentence + "."
-}
-
-fn list_of(levels: [Level]) -> Text {
-  var list = ""
-  for at, level in levels {
-    if at > 0 {
-      list.add(if at == levels.size - 1 { " and " } else { ", " })
-    }
-
-    list.add("{level.percent}%")
-  }
-
-  list
 }
 
 // Where room is short, a word is left out, and then the session's mean, so that no number is cut.
