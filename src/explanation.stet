@@ -8,27 +8,32 @@ import ./verdict
 pub fn of(record: Record, found: Findings) -> Text {
   if record.round_count() == 0 { return "Your curve appears as you play." }
   hits = record.hits().with_noun("hit", "hits")
-  counts = "{hits} against {record.expected_hits().to_fixed(1)} expected."
+  "{hits} against {record.expected_hits().to_fixed(1)} expected. {conclusion(record, found)}"
+}
+
+fn conclusion(record: Record, found: Findings) -> Text {
   advice = found.advice()
-  if not (advice.wider_at.is_empty()
-      and advice.narrower_at.is_empty()
-      and advice.except_at.is_empty()) {
-    return "{counts} {advice_by_level(advice)}"
+  if advice.names_levels() { return advice_by_level(advice) }
+  if found.last_50_look_off {
+    return "These 50 look off, but your whole record doesn't confirm it."
   }
 
-  // The verdict doesn't take these as a sign of underconfidence, however many there are.
+  match found.whole {
+    :overconfident => "That's unlikely to be luck, so try wider ranges."
+    :underconfident => "That's unlikely to be luck, so try narrower ranges."
+    :cannot_tell => could_be_luck(record)
+  }
+}
+
+// The verdict doesn't take hits on a bound as a sign of underconfidence, however many there are.
+fn could_be_luck(record: Record) -> Text {
   on_bound = record.hits() - record.clear_hits()
   has_surplus = F64(record.hits()) > record.expected_hits()
     or Level.all.any(level => verdict.is_spared_by_bounds(record, level))
-  match found.whole {
-    :overconfident => "{counts} That's unlikely to be luck, so try wider ranges."
-    :underconfident => "{counts} That's unlikely to be luck, so try narrower ranges."
-    // The last 50 can be lopsided with nothing found, if the whole record doesn't agree.
-    :cannot_tell if Findings.of(record).headline() is not :cannot_tell =>
-      "{counts} These 50 look off, but your whole record doesn't confirm it."
-    :cannot_tell if on_bound > 0 and has_surplus =>
-      "{counts} That could be luck, or the {on_bound.with_commas()} on a bound."
-    :cannot_tell => "{counts} That could be luck."
+  if on_bound > 0 and has_surplus {
+    "That could be luck, or the {on_bound.with_commas()} on a bound."
+  } else {
+    "That could be luck."
   }
 }
 

@@ -3,8 +3,14 @@ import ./record { Record, Tally, holds }
 import ./scoring { Level, Round }
 import ./verdict { Verdict }
 
-// The whole record's verdict isn't to be acted on at the levels in `exceptions`.
-pub data Findings { whole: Verdict, by_level: List<Verdict>, exceptions: List<Level> = [] }
+pub data Findings {
+  whole: Verdict,
+  by_level: List<Verdict>,
+  exceptions: List<Level> = [],  // The whole record's verdict isn't to be acted on at these.
+
+  // Nothing is found for the last 50, though something would be if they were judged alone.
+  last_50_look_off: Bool = false,
+}
   where by_level.size == Level.all.size,
     exceptions.all(level => by_level[Int(level)] is :cannot_tell)
 
@@ -81,12 +87,14 @@ pub fn Findings.of_last_50(record: Record) -> Findings {
 
   overall = Findings.of(record)
   recent = record.last_50()
-  found = overall.shared_with(Findings.of(recent))
+  alone = Findings.of(recent)
+  found = overall.shared_with(alone)
   exceptions = found.levels_found(:cannot_tell).filter(level => {
     still_leans_against(found.whole, overall.at(level), level, recent.tally(level))
   })
 
-  Findings { ..found, exceptions }
+  last_50_look_off = found.headline() is :cannot_tell and alone.headline() is not :cannot_tell
+  Findings { ..found, exceptions, last_50_look_off }
 }
 
 // Says whether a level's mark is the opposite of `whole`, and its tally is on that mark's side.
@@ -171,6 +179,10 @@ pub fn Findings.advice(self) -> Advice {
     elsewhere: @whole,
     except_at: @exceptions,
   }
+}
+
+pub fn Advice.names_levels(self) -> Bool {
+  not (@wider_at.is_empty() and @narrower_at.is_empty() and @except_at.is_empty())
 }
 
 // This is how many more hits a level has than it promises, in hundredths.
