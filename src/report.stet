@@ -1,4 +1,4 @@
-// The panel that shows a record: its curve, its findings and its points.
+// Lays out the calibration panel, which shows a record: its curve, its findings and its points.
 import extra/term_ui as ui
 import extra/tui { Run }
 import ./aim { Aim }
@@ -16,10 +16,11 @@ const min_curve_width = 36
 // The borders, and a row each for the headline, the marks and the means, around the smallest curve.
 const rows_with_marks = 5 + curve.min_rows
 
-// The rounds that the panel covers.
-pub table Span | title: Str {
-  all_rounds   | "Calibration"
-  last_50      | "Calibration: Last 50"
+// The rounds that the panel covers. If the headline takes the title's place in the border, they're
+// named by `mean_prefix` instead.
+pub table Span | title: Str             | mean_prefix: Str {
+  all_rounds   | "Calibration"          | ""
+  last_50      | "Calibration: Last 50" | "Last 50: "
 }
 
 // This says which they are, apart from the code that picks them.
@@ -59,8 +60,7 @@ pub fn show(record: Record, session: Record, span: Span) {
         if not is_cramped { show_headline(found) }
         if found.has_marks() { show_marks(found, columns) }
         show_curve(shown)
-        prefix = if is_cramped and span is :last_50 { "Last 50: " } else { "" }
-        show_averages(shown, session, columns, prefix)
+        show_averages(shown, session, columns, if is_cramped { span.mean_prefix } else { "" })
       }
     }))
   })
@@ -129,10 +129,10 @@ fn show_marks(found: Findings, columns: Int) {
 }
 
 // Where room is short, a word is left out, and then the session's mean, so that no number is cut.
-fn show_averages(record: Record, session: Record, columns: Int, prefix: Str = "") {
-  overall = record.average_points() else return
-  lately = if session.average_points() is some(points) { ", session {points}" } else { "" }
-  with_session = ["Mean points", "Mean"].map(name => "{prefix}{name} {overall}{lately}")
+fn show_averages(shown: Record, session: Record, columns: Int, prefix: Str = "") {
+  span_mean = shown.average_points() else return
+  session_part = if session.average_points() is some(mean) { ", session {mean}" } else { "" }
+  with_session = ["Mean points", "Mean"].map(name => "{prefix}{name} {span_mean}{session_part}")
   fitting = with_session.first_where(line => line.size <= columns)
-  ui.label(fitting else "{prefix}Mean points {overall}")
+  ui.label(fitting else "{prefix}Mean points {span_mean}")
 }
