@@ -18,7 +18,7 @@ pub fn show(record: Record) {
 
   found = Aim.of(record)
   recent = Summary.of(record.recent)
-  lines = table_lines(recent, record.older)
+  lines = table_lines(recent, record.earlier)
   table_width = max(lines[0].size, min_table_columns)
   ui.panel("Aim", height: :fill, padding: (1, 0), () => ui.with_size((columns, rows) => {
     ui.label(found.words(), style: if found is :cannot_tell { strong } else { finding_style })
@@ -62,13 +62,13 @@ fn heading(recent: Summary) -> Text {
   if recent.rounds < record.recent_rounds { "So far" } else { "Last {recent.rounds}" }
 }
 
-// All the lines are of one width. There's a column for the older rounds only if there are any.
-fn table_lines(recent: Summary, older: Summary) -> List<Text> {
+// All the lines are of one width. There's a column for the earlier rounds only if there are any.
+fn table_lines(recent: Summary, earlier: Summary) -> List<Text> {
   var names: List<Text> = ["", "rounds", "hits", "hits expected", "too low", "too high"]
   if recent.rounds > 0 { names.push("mean points") }
   var lines = names.map(name => name.pad_end("hits expected".size))
   add_column(edit lines, heading(recent), recent)
-  if older.rounds > 0 { add_column(edit lines, "Earlier", older) }
+  if earlier.rounds > 0 { add_column(edit lines, "Earlier", earlier) }
   lines
 }
 

@@ -21,13 +21,14 @@ pub type Phase =
   | resized      // The round was called off, as the window was resized during the flash.
   | unconfirmed  // The round was called off at its question, as its cloud may not have been seen.
 
-// `record` covers the `earlier` sessions too, and `rounds` only this one.
+// `rounds` are this session's. `record` also covers those that were read `from_history` at the
+// start.
 pub type Game {
   pub readonly phase: Phase = :welcome,
   pub readonly window: Window = Window { columns: 0, rows: 0 },
   pub readonly record: Record,
   pub readonly rounds: List<Round> = [],
-  pub readonly earlier: ProofOnly<List<Round>>,
+  pub readonly from_history: ProofOnly<List<Round>>,
   levels_to_come: List<Level> = [],
   rng: Rng,
 }
@@ -38,8 +39,8 @@ pub type Game {
   claim if @phase is :answer(round, cloud) { round.truth == cloud.dots.size }
 
   // The record that's judged has every round that was played, once, and no other.
-  claim @record.rounds == @earlier + @rounds
-  claim every method { @earlier == old @earlier }
+  claim @record.rounds == @from_history + @rounds
+  claim every method { @from_history == old @from_history }
 
   // Only locking in adds a round, and nothing changes one or takes it back.
   claim every method except [lock_in] { @rounds == old @rounds }
@@ -68,9 +69,11 @@ pub type Game {
   }
 
 pub fn Game.new(record: Record, seed: u64) -> Game {
-  claim result.earlier == record.rounds and result.rounds.is_empty() and result.phase is :welcome
+  claim result.from_history == record.rounds
+    and result.rounds.is_empty()
+    and result.phase is :welcome
 
-  Game { record, earlier: proof_only(record.rounds), rng: random.new(seed) }
+  Game { record, from_history: proof_only(record.rounds), rng: random.new(seed) }
 }
 
 pub fn Game.is_between_rounds(self) -> Bool {

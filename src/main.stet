@@ -117,7 +117,7 @@ fn play(options: Options) -> ui.Ending {
   claim before run_on_screen(starting, file) {
     last history.load(loaded_file) returned loaded
       and loaded_file == file
-      and starting.app.game.earlier == loaded.rounds()
+      and starting.app.game.from_history == loaded.rounds()
       and starting.app.game.rounds.is_empty()
   }
 
@@ -127,11 +127,11 @@ fn play(options: Options) -> ui.Ending {
   }
 
   path = history_path(options) catch e { fail Failure { message: "can't keep a history: {e}" } }
-  earlier = history.load(path) catch e {
+  past = history.load(path) catch e {
     fail Failure { message: "can't read the history in {path.display()}: {e}" }
   }
 
-  game = Game.new(Record.of(earlier.rounds()), Random.bytes(8).load_le64(0))
+  game = Game.new(Record.of(past.rounds()), Random.bytes(8).load_le64(0))
   var state = State { app: App { game }, session: "{uuid.v4(Random.bytes(16))}" }
   ending = run_on_screen(edit state, path) catch e {
     fail Failure { message: "can't use the terminal: {e}" }

@@ -15,7 +15,7 @@ pub type Record {
   tallies: [Tally; Level.all.size] = [Tally {}; Level.all.size],
   pub readonly points: Int = 0,
   pub readonly recent: List<Round> = [],
-  pub readonly older: Summary = Summary {},
+  pub readonly earlier: Summary = Summary {},
   pub readonly low_lean: Lean = Lean.new(),
   pub readonly high_lean: Lean = Lean.new(),
   pub readonly rounds: ProofOnly<List<Round>> = proof_only([]),
@@ -34,9 +34,9 @@ pub type Record {
   claim @tallies.sum(tally => tally.clear_hits) == @rounds.count(round => holds_clearly(round))
   claim @points == @rounds.sum(round => round.points())
 
-  // The recent rounds are the last 50, in order, and every other one is among the older.
+  // The recent rounds are the last 50, in order, and every other one is among the earlier ones.
   claim @recent.size == min(@rounds.size, 50) and @recent == @rounds[@rounds.size - @recent.size..]
-  claim @older.sums_up(@rounds[..@rounds.size - @recent.size])
+  claim @earlier.sums_up(@rounds[..@rounds.size - @recent.size])
 
   // The evidence for each way has weighed every round, once and in order.
   claim identical(@low_lean, lean.of(:too_low, @rounds))
@@ -127,7 +127,7 @@ pub fn Record.add(edit self, round: Round) {
   }
 
   @points += round.points()
-  if @recent.size == recent_rounds { @older.add(@recent.remove(0)) }
+  if @recent.size == recent_rounds { @earlier.add(@recent.remove(0)) }
   @recent.push(round)
   @low_lean = @low_lean.after(:too_low, round)
   @high_lean = @high_lean.after(:too_high, round)

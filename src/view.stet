@@ -34,7 +34,7 @@ pub fn show(edit app: App, reported: Window, time_shown: Duration) {
   claim if time_shown >= 800ms { Game.withdraw_question never called }
 
   // Game's claims are about its methods, so they'd all hold if a key started a new game.
-  claim app.game.earlier == old app.game.earlier
+  claim app.game.from_history == old app.game.from_history
   claim app.game.rounds.size >= old app.game.rounds.size
     and app.game.rounds[..old app.game.rounds.size] == old app.game.rounds
 
@@ -80,12 +80,12 @@ fn show_cloud(shown: Cloud) {
 
 fn show_game(app: App) {
   claim before report.show(whole, session, span) {
-    whole.rounds == app.game.earlier + app.game.rounds
+    whole.rounds == app.game.from_history + app.game.rounds
       and session.rounds == app.game.rounds
       and span == app.span
   }
 
-  claim before aim_page.show(whole) { whole.rounds == app.game.earlier + app.game.rounds }
+  claim before aim_page.show(whole) { whole.rounds == app.game.from_history + app.game.rounds }
 
   game = app.game
   match app.page {
