@@ -1,9 +1,9 @@
 // Whether a player's ranges sit too low or too high, and what moving them would have earned.
+import ./lean
 import ./record { Record }
 import ./scoring { Round }
 import ./shift { Shift }
-import ./summary { Summary }
-import ./lean
+import ./summary { Summary, is_mean }
 
 // The mean points of the recent rounds, as they were played and with the best shift.
 pub data Offer { shift: Shift, mean: Int, shifted_mean: Int }
@@ -59,10 +59,6 @@ pub fn Aim.of(record: Record) -> Aim {
 spec fn low_misses(rounds: [Round]) -> Int { rounds.count(round => round.truth > round.range.high) }
 
 spec fn high_misses(rounds: [Round]) -> Int { rounds.count(round => round.truth < round.range.low) }
-
-spec fn is_mean(mean: Int, total: Int, count: Int) -> Bool {
-  count > 0 and -count <= 2 * (mean * count - total) <= count
-}
 
 fn offer_of(rounds: [Round], best: Shift) -> Offer {
   require not rounds.is_empty()

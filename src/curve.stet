@@ -19,7 +19,7 @@ pub fn draw(edit frame: Frame, record: Record) {
   area.draw_diagonal(edit frame, muted)
 
   points = Level.all.filter_map(level => {
-    Point { x: F64(level.percent) / 100.0, y: try record.tally(level).hit_rate() }
+    Point { x: F64(level.percent) / 100.0, y: try record.at(level).hit_rate() }
   })
 
   curve = area.path(points)

@@ -6,9 +6,9 @@ import ./verdict
 
 // `record` is of the rounds that `found` is about.
 pub fn of(record: Record, found: Findings) -> Text {
-  if record.round_count() == 0 { return "Your curve appears as you play." }
-  hits = record.hits().with_noun("hit", "hits")
-  "{hits} against {record.expected_hits().to_fixed(1)} expected. {conclusion(record, found)}"
+  if record.total.rounds == 0 { return "Your curve appears as you play." }
+  hits = record.total.hits.with_noun("hit", "hits")
+  "{hits} against {record.total.expected_hits().to_fixed(1)} expected. {conclusion(record, found)}"
 }
 
 fn conclusion(record: Record, found: Findings) -> Text {
@@ -27,8 +27,8 @@ fn conclusion(record: Record, found: Findings) -> Text {
 
 // The verdict doesn't take hits on a bound as a sign of underconfidence, however many there are.
 fn could_be_luck(record: Record) -> Text {
-  on_bound = record.hits() - record.clear_hits()
-  has_surplus = F64(record.hits()) > record.expected_hits()
+  on_bound = record.total.hits - record.total.clear_hits
+  has_surplus = F64(record.total.hits) > record.total.expected_hits()
     or Level.all.any(level => verdict.is_spared_by_bounds(record, level))
   if on_bound > 0 and has_surplus {
     "That could be luck, or the {on_bound.with_commas()} on a bound."

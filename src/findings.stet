@@ -1,6 +1,7 @@
 // The six verdicts on a record, and the headline and the advice that follow from them.
-import ./record { Record, Tally, holds }
+import ./record { Record }
 import ./scoring { Level, Round }
+import ./summary { Summary, holds }
 import ./verdict { Verdict }
 
 pub data Findings {
@@ -90,18 +91,18 @@ pub fn Findings.of_last_50(record: Record) -> Findings {
   alone = Findings.of(recent)
   found = overall.shared_with(alone)
   exceptions = found.levels_found(:cannot_tell).filter(level => {
-    still_leans_against(found.whole, overall.at(level), level, recent.tally(level))
+    still_leans_against(found.whole, overall.at(level), level, recent.at(level))
   })
 
   last_50_look_off = found.headline() is :cannot_tell and alone.headline() is not :cannot_tell
   Findings { ..found, exceptions, last_50_look_off }
 }
 
-// Says whether a level's mark is the opposite of `whole`, and its tally is on that mark's side.
-fn still_leans_against(whole: Verdict, mark: Verdict, level: Level, tally: Tally) -> Bool {
+// Says whether a level's mark is the opposite of `whole`, and its hit rate is on that mark's side.
+fn still_leans_against(whole: Verdict, mark: Verdict, level: Level, summary: Summary) -> Bool {
   match (whole, mark) {
-    (:overconfident, :underconfident) => 100 * tally.hits > level.percent * tally.rounds
-    (:underconfident, :overconfident) => 100 * tally.hits < level.percent * tally.rounds
+    (:overconfident, :underconfident) => 100 * summary.hits > level.percent * summary.rounds
+    (:underconfident, :overconfident) => 100 * summary.hits < level.percent * summary.rounds
     else => false
   }
 }

@@ -26,8 +26,8 @@ test "a round is scored against the cloud that was flashed, and only once" {
   [round] = game.rounds else panic("there isn't one round")
   expect round.truth == cloud.dots.size and round.range == Range { low: 30, high: 71 }
   alone = Record.of([round])
-  expect Level.all.all(level => game.record.tally(level) == alone.tally(level))
-  expect game.record.points == alone.points
+  expect Level.all.all(level => game.record.at(level) == alone.at(level))
+  expect game.record.total.points == alone.total.points
 }
 
 test "a resize during the flash calls the round off" {
@@ -70,7 +70,7 @@ test "each level comes up once in five rounds" {
       game.lock_in()
     }
 
-    expect Level.all.all(level => game.record.tally(level).rounds == deal)
+    expect Level.all.all(level => game.record.at(level).rounds == deal)
   }
 }
 
@@ -89,7 +89,7 @@ test "a question that's withdrawn isn't scored, and its level still comes up onc
     game.lock_in()
   }
 
-  expect Level.all.all(level => game.record.tally(level).rounds == 1)
+  expect Level.all.all(level => game.record.at(level).rounds == 1)
 }
 
 test "bounds push each other, meet in the middle, and stop at the ends" {

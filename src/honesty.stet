@@ -3,8 +3,8 @@
 // A belief is a list of the counts that a player thinks possible, all equally likely. A count
 // that's likelier is listed more often. Honesty is defined by the level's percent alone, so wrong
 // prices would fail the proof.
-import ./record { holds, holds_clearly }
 import ./scoring { Count, Level, Range, Round }
+import ./summary { holds, holds_clearly }
 
 // Each bound of an honest range cuts off half of the doubt. At 90%, the truth is beyond it with a
 // chance of at most 5%, and on it or beyond it with a chance of at least 5%.

@@ -91,9 +91,9 @@ fn show_figures(record: Record, found: Findings, session: Record) {
   ui.spacer()
   ui.label("said    hit   rounds", style: muted)
   for level in Level.all {
-    tally = record.tally(level)
-    hit = if tally.hit_rate() is some(rate) { "{(100.0 * rate).to_fixed(0)}%" } else { "-" }
-    figures = " {level.percent}%" + hit.pad_start(7) + "{tally.rounds}".pad_start(9)
+    summary = record.at(level)
+    hit = if summary.hit_rate() is some(rate) { "{(100.0 * rate).to_fixed(0)}%" } else { "-" }
+    figures = " {level.percent}%" + hit.pad_start(7) + "{summary.rounds}".pad_start(9)
     ui.styled_text(
       [Run { text: "{figures}  " }, Run { text: mark(found.at(level)), style: finding_style }],
       wraps: false,
@@ -130,8 +130,8 @@ fn show_marks(found: Findings, columns: Int) {
 
 // Where room is short, a word is left out, and then the session's mean, so that no number is cut.
 fn show_averages(shown: Record, session: Record, columns: Int, prefix: Str = "") {
-  span_mean = shown.average_points() else return
-  session_part = if session.average_points() is some(mean) { ", session {mean}" } else { "" }
+  span_mean = shown.total.average_points() else return
+  session_part = if session.total.average_points() is some(mean) { ", session {mean}" } else { "" }
   with_session = ["Mean points", "Mean"].map(name => "{prefix}{name} {span_mean}{session_part}")
   fitting = with_session.first_where(line => line.size <= columns)
   ui.label(fitting else "{prefix}Mean points {span_mean}")

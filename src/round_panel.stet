@@ -31,8 +31,8 @@ pub fn show(game: Game, height: ui.Length) {
 
 fn title(game: Game) -> Text {
   match game.phase {
-    :guess(_) => "Round {game.record.round_count() + 1}"
-    :answer(_, _) => "Round {game.record.round_count()}"
+    :guess(_) => "Round {game.record.total.rounds + 1}"
+    :answer(_, _) => "Round {game.record.total.rounds}"
     else => "Dot Count Calibration"
   }
 }

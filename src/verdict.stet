@@ -4,8 +4,9 @@
 // would sooner or later accuse everyone. So this uses a likelihood ratio, which for a calibrated
 // player is a fair bet that starts at 1. By Ville's inequality, the chance that it ever reaches N
 // is at most 1 in N, however long they play.
-import ./record { Record, holds, holds_clearly }
+import ./record { Record }
 import ./scoring { Level }
+import ./summary { holds, holds_clearly }
 
 pub type Verdict = overconfident | underconfident | cannot_tell
 
@@ -34,7 +35,7 @@ pub fn of(record: Record) -> Verdict {
     and clear_hits == record.rounds.count(round => holds_clearly(round))
     and needed == evidence_for_whole
 
-  judge(record, Level.all, record.hits(), record.clear_hits(), evidence_for_whole)
+  judge(record, Level.all, record.total.hits, record.total.clear_hits, evidence_for_whole)
 }
 
 pub fn of_level(record: Record, level: Level) -> Verdict {
@@ -46,13 +47,13 @@ pub fn of_level(record: Record, level: Level) -> Verdict {
     and clear_hits == record.rounds.count(round => round.level == level and holds_clearly(round))
     and needed == evidence_for_level
 
-  tally = record.tally(level)
-  judge(record, [level], tally.hits, tally.clear_hits, evidence_for_level)
+  summary = record.at(level)
+  judge(record, [level], summary.hits, summary.clear_hits, evidence_for_level)
 }
 
 // Says whether the level would be found underconfident if its hits on a bound were clear hits.
 pub fn is_spared_by_bounds(record: Record, level: Level) -> Bool {
-  hits = record.tally(level).hits
+  hits = record.at(level).hits
   of_level(record, level) is :cannot_tell
     and judge(record, [level], hits, hits, evidence_for_level) is :underconfident
 }
@@ -82,7 +83,7 @@ fn likelihood_ratio(record: Record, levels: [Level], hits: Int, factor: F64) -> 
   var log_ratio = F64(hits) * factor.ln()
   for level in levels {
     chance = F64(level.percent) / 100.0
-    log_ratio -= F64(record.tally(level).rounds) * (1.0 - chance + chance * factor).ln()
+    log_ratio -= F64(record.at(level).rounds) * (1.0 - chance + chance * factor).ln()
   }
 
   log_ratio.exp()
