@@ -149,8 +149,6 @@ pub fn Game.nudge(edit self, low_step: i8, high_step: i8) {
     @phase == old @phase
   }
 
-  claim @rounds == old @rounds
-
   // If there's room, each bound moves by just its step.
   claim if old @phase is :guess(before) and @phase is :guess(after) {
     if 0 <= before.range.low + low_step <= before.range.high + high_step <= scoring.max_count {

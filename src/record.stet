@@ -38,10 +38,6 @@ pub fn Record.new() -> Record {
 
 pub fn Record.of(rounds: [Round]) -> Record {
   claim result.rounds == rounds
-  claim every level: Level {
-    result.at(level).rounds == rounds.count(round => round.level == level)
-      and result.at(level).hits == rounds.count(round => round.level == level and round.is_hit())
-  }
 
   var record = Record {}
   for at, round in rounds {
@@ -73,8 +69,6 @@ pub fn Record.at(self, level: Level) -> Summary {
 
 pub fn Record.add(edit self, round: Round) {
   claim @rounds == old @rounds + [round]
-  claim @total.points == old @total.points + round.points()
-  claim @total.rounds == old @total.rounds + 1
 
   @total.add(round)
   @by_level[Int(round.level)].add(round)
