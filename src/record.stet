@@ -70,8 +70,13 @@ pub fn Record.at(self, level: Level) -> Summary {
 pub fn Record.add(edit self, round: Round) {
   claim @rounds == old @rounds + [round]
 
-  @total.add(round)
+  // Without these steps, the claim on each level's figures takes a long search.
+  spec same_level = @rounds.filter(other => other.level == round.level)
+  prove @by_level[Int(round.level)].sums_up(same_level)
   @by_level[Int(round.level)].add(round)
+  prove @by_level[Int(round.level)].sums_up(same_level + [round])
+
+  @total.add(round)
   if @recent.size == recent_rounds { @earlier.add(@recent.remove(0)) }
   @recent.push(round)
   @low_lean = @low_lean.after(:too_low, round)

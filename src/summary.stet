@@ -39,6 +39,10 @@ pub fn Summary.of(rounds: [Round]) -> Summary {
 }
 
 pub fn Summary.add(edit self, round: Round) {
+  claim every before: List<Round> {
+    if (old self).sums_up(before) { @sums_up(before + [round]) }
+  }
+
   @rounds += 1
   @percents += round.level.percent
   @points += round.points()
