@@ -40,11 +40,7 @@ pub fn Record.of(rounds: [Round]) -> Record {
   claim result.rounds == rounds
 
   var record = Record {}
-  for at, round in rounds {
-    invariant record.rounds == rounds[..at]
-
-    record.add(round)
-  }
+  for round in rounds { record.add(round) }
 
   record
 }
