@@ -18,7 +18,7 @@ pub fn show(record: Record) {
 
   found = Aim.of(record)
   recent = Summary.of(record.recent)
-  lines = table_lines(recent, record.earlier)
+  lines = table_lines(recent, record.earlier())
   table_width = max(lines[0].size, min_table_columns)
   ui.panel("Aim", height: :fill, padding: (1, 0), () => ui.with_size((columns, rows) => {
     ui.label(found.words(), style: if found is :cannot_tell { strong } else { finding_style })

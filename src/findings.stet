@@ -64,12 +64,7 @@ pub fn Findings.of_last_50(record: Record) -> Findings {
     mark = verdict.of_level(record, level)
     result.exceptions.has(level)
       == (result.at(level) is :cannot_tell
-        and ((result.whole is :overconfident
-            and mark is :underconfident
-            and surplus(record.recent, level) > 0)
-          or (result.whole is :underconfident
-            and mark is :overconfident
-            and surplus(record.recent, level) < 0)))
+        and leans_against(result.whole, mark, surplus(record.recent, level)))
   }
 
   // The two views give opposite advice only for a marked level whose last 50 no longer lean that
@@ -90,12 +85,22 @@ pub fn Findings.of_last_50(record: Record) -> Findings {
   recent = record.last_50()
   alone = Findings.of(recent)
   found = overall.shared_with(alone)
-  exceptions = found.levels_found(:cannot_tell).filter(level => {
-    still_leans_against(found.whole, overall.at(level), level, recent.at(level))
-  })
-
+  exceptions = found.exceptions_from(overall, recent)
   last_50_look_off = found.headline() is :cannot_tell and alone.headline() is not :cannot_tell
   Findings { ..found, exceptions, last_50_look_off }
+}
+
+// Returns the levels that have lost their mark in `overall`, and still lean that way in `recent`.
+fn Findings.exceptions_from(self, overall: Findings, recent: Record) -> List<Level> {
+  claim every level: Level {
+    result.has(level)
+      == (@at(level) is :cannot_tell
+        and leans_against(@whole, overall.at(level), surplus(recent.rounds, level)))
+  }
+
+  @levels_found(:cannot_tell).filter(level => {
+    still_leans_against(@whole, overall.at(level), level, recent.at(level))
+  })
 }
 
 // Says whether a level's mark is the opposite of `whole`, and its hit rate is on that mark's side.
@@ -190,6 +195,12 @@ pub fn Advice.names_levels(self) -> Bool {
 spec fn surplus(rounds: [Round], level: Level) -> Int {
   100 * rounds.count(round => round.level == level and holds(round))
     - level.percent * rounds.count(round => round.level == level)
+}
+
+// This says that a level's mark and its surplus of hits both go against the whole's verdict.
+spec fn leans_against(whole: Verdict, mark: Verdict, hits_over: Int) -> Bool {
+  (whole is :overconfident and mark is :underconfident and hits_over > 0)
+    or (whole is :underconfident and mark is :overconfident and hits_over < 0)
 }
 
 // These say how a player would read the advice.

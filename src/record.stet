@@ -11,7 +11,6 @@ pub type Record {
   pub readonly total: Summary = Summary {},
   by_level: [Summary; Level.all.size] = [Summary {}; Level.all.size],
   pub readonly recent: List<Round> = [],
-  pub readonly earlier: Summary = Summary {},
   pub readonly low_lean: Lean = Lean.new(),
   pub readonly high_lean: Lean = Lean.new(),
   pub readonly rounds: ProofOnly<List<Round>> = proof_only([]),
@@ -22,9 +21,8 @@ pub type Record {
     @by_level[Int(level)].sums_up(@rounds.filter(round => round.level == level))
   }
 
-  // The recent rounds are the last 50, in order, and every other one is among the earlier ones.
+  // The recent rounds are the last 50, in order.
   claim @recent.size == min(@rounds.size, 50) and @recent == @rounds[@rounds.size - @recent.size..]
-  claim @earlier.sums_up(@rounds[..@rounds.size - @recent.size])
 
   // The evidence for each way has weighed every round, once and in order.
   claim identical(@low_lean, lean.of(:too_low, @rounds))
@@ -55,6 +53,13 @@ pub fn Record.last_50(self) -> Record {
   Record.of(@recent)
 }
 
+// Adds up all the rounds before the last 50.
+pub fn Record.earlier(self) -> Summary {
+  claim result.sums_up(@rounds[..@rounds.size - @recent.size])
+
+  @total.without(Summary.of(@recent))
+}
+
 pub fn Record.at(self, level: Level) -> Summary {
   claim result.rounds == @rounds.count(round => round.level == level)
   claim result.hits == @rounds.count(round => round.level == level and holds(round))
@@ -73,7 +78,7 @@ pub fn Record.add(edit self, round: Round) {
   prove @by_level[Int(round.level)].sums_up(same_level + [round])
 
   @total.add(round)
-  if @recent.size == recent_rounds { @earlier.add(@recent.remove(0)) }
+  if @recent.size == recent_rounds { @recent.remove(0) }
   @recent.push(round)
   @low_lean = @low_lean.after(:too_low, round)
   @high_lean = @high_lean.after(:too_high, round)

@@ -33,5 +33,5 @@ test "the last 50 rounds are kept in order, and the ones before are added up" {
   expect record.recent == rounds.last_items(50)
   expect record.last_50().total.rounds == min(played, 50)
   expect record.last_50().total.points == rounds.last_items(50).sum(round => round.points())
-  expect record.earlier == Summary.of(rounds[..max(played - 50, 0)])
+  expect record.earlier() == Summary.of(rounds[..max(played - 50, 0)])
 }

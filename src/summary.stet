@@ -56,6 +56,19 @@ pub fn Summary.add(edit self, round: Round) {
   }
 }
 
+// `part` has to add up some of the same rounds.
+pub fn Summary.without(self, part: Summary) -> Summary {
+  Summary {
+    rounds: @rounds - part.rounds,
+    hits: @hits - part.hits,
+    clear_hits: @clear_hits - part.clear_hits,
+    too_low: @too_low - part.too_low,
+    too_high: @too_high - part.too_high,
+    percents: @percents - part.percents,
+    points: @points - part.points,
+  }
+}
+
 // Returns the hits that a perfectly calibrated player would average in the same rounds.
 pub fn Summary.expected_hits(self) -> F64 { F64(@percents) / 100.0 }
 
