@@ -9,7 +9,7 @@ import server/scenarios {
 }
 import ./connection { BlockableOutput }
 import ./keystrokes { ctrl_c, enter, set_0_to_0 }
-import ./sight { aim_column, prose }
+import ./sight { aim_column, expect_whole, prose, read_explanation }
 
 pub const usual_file = "/home/ann/.local/share/dots/history.json"
 
@@ -134,6 +134,26 @@ test "the view of my last 50 follows my play, and the next session starts on all
     welcome = screen(start("--history mended.json"))
     expect not welcome.contains("Last 50") and welcome.contains(" 70 hits against 125.")
     expect not welcome.contains("125.0")
+  })
+}
+
+test "the example in README.md shows what it says" with scenarios {
+  with_machine(() => {
+    write_file("example.json", concat([
+      `{"stet_version": 2, "stretches": [{"session": "example", "rounds": [`,
+      `{"level": "ninety", "range": {"low": 40, "high": 70}, "truth": 55},`,
+      `{"level": "ninety", "range": {"low": 40, "high": 70}, "truth": 75},`,
+      `{"level": "fifty", "range": {"low": 50, "high": 60}, "truth": 52}]}]}`,
+    ]))
+
+    shown = screen(start("--history example.json"))
+    expect read_explanation(shown) == "2 hits against 2.3 expected. That could be luck."
+    expect_whole(shown, [
+      "Can't tell yet",
+      " 50%   100%        1",
+      " 90%    50%        2",
+      "Mean points 130",
+    ])
   })
 }
 
