@@ -19,7 +19,7 @@ You need a UTF-8 terminal of at least 30 by 10. From 80 by 24, everything fits o
 | `h` `j` `k` `l` | Move the high bound by -10, -1, +1 or +10 |
 | ← → and ↑ ↓ | Slide the range, and widen or narrow it |
 | `v` | See the dots again after the answer, or go back |
-| `c` | Give the calibration panel the whole window between rounds, or go back |
+| `c` | Give the panel with your results the whole window between rounds, or go back |
 | `r` | Switch that panel between all your rounds and your last 50, wherever it shows between rounds |
 | `m` | Give your aim the whole window between rounds, or go back |
 
@@ -57,7 +57,7 @@ At 80 by 24, the calibration panel is below the welcome.
 
 **The findings.** Your whole record is judged, and so is each level on its own rounds. Any of these six gives a *finding* when luck is an unlikely explanation for its hits. A level with a finding gets a *mark* in the table, "over" or "under". The *headline* takes in all six, and is "You're overconfident", "You're underconfident", "Over- and underconfident" or "Can't tell yet". The *advice* below it says where to try wider or narrower ranges.
 
-**Your last 50.** After `r`, the curve, the table, the hits and the mean points are for your last 50 rounds, or all of them if you have fewer. A finding shows there only if all your rounds have it and the last 50 alone pass the same test, so it goes once you've mended your ranges.
+**Your last 50.** The panel has two *views*, and starts on the one of all your rounds. After `r`, the curve, the table, the hits and the mean points are for your last 50 rounds, or all of them if you have fewer. A finding shows there only if all your rounds have it and the last 50 alone pass the same test, so it goes once you've mended your ranges.
 
 **Your aim.** Most people undercount, and then moving their ranges earns more than widening them. `m` shows a table of your last 50 rounds beside any earlier ones, and a chart of those 50 counts against the middles of your ranges. It says "You aim too low" when three things hold:
 - Luck is an unlikely explanation for how your misses have split.
